@@ -1,0 +1,24 @@
+# Notes
+
+## Open questions
+SPEC.md is a brief, so these are guesses that a breeder should look at.
+
+- **How many checks are "nearest"?** Three unless `--nearest` says otherwise, and all that tie with
+  the last of them. Their plain mean is used, whichever check varieties they are, and they may lie
+  across a path or in another repeat.
+- **What shape is a plot?** Distance is a straight line on the map, where every cell is a square and
+  a path is one cell wide. Long, narrow plots would need their size on the map.
+- **Which varieties should a repeat hold?** All that are anywhere on the map, even outside the
+  brackets. So a variety that was left out of the whole map can't be noticed, and a border or filler
+  variety is reported as missing.
+- **Should a faulty repeat stop the work?** It doesn't, since the field may really have been sown
+  that way. The fault is reported, the output is still written, and the exit code is 1.
+
+## Rules that must always hold
+1. Every planted plot is in the walk exactly once, at its place on the map, and no path or ditch is.
+2. The walk starts at the corner that I chose, and turns back at the end of each planted row.
+3. Each measurement goes to the plot where I took it. A path never uses one up.
+4. Measurements are refused if there are more or fewer of them than plots.
+5. I'm told of every variety that's missing from a repeat or doubled in one, and never of a declared
+   check.
+6. A plot's difference is from its nearest measured checks, and never from itself.
