@@ -1,0 +1,55 @@
+// Lists each plot as ROW,COLUMN=VARIETY.
+fn plots_of(map: Str) -> Text {
+  parse(map).plots().map(plot => "{plot.at.row},{plot.at.column}={plot.variety}").join(" ")
+}
+
+fn refusal(map: Str) -> Text {
+  _ = parse(map) catch mistake { return "{mistake}" }
+  "accepted"
+}
+
+test "paths and ditches take up room, but aren't plots" {
+  expect plots_of("1 | 2\n~~~~~~\n. 3 4\n") == "1,1=1 1,3=2 3,2=3 3,3=4"
+  expect plots_of("1 {each(".", "|", "||", "---", "=", "-+-", "~~")} 2") == "1,1=1 1,3=2"
+}
+
+test "comments, blank lines and spacing take up no room" {
+  expect plots_of("# 1 2\n\n  007\t8\n\n  # 3 4\n9\u{a0}10  ") == "1,1=7 1,2=8 2,1=9 2,2=10"
+}
+
+test "checks can be declared anywhere, on several lines" {
+  expect parse("checks: 90, 91\n1 90\nChecks : 92 90").checks == Set.of([u64(90), 91, 92])
+  expect parse("1 90").checks.is_empty()
+  expect refusal("checks: Marquis\n1") == `line 1: the check "Marquis" isn't a variety number`
+}
+
+test "a typo is refused, and not taken for a path or a comment" {
+  word = each("1O", "-3", "1.5", "3|4", "#", "x", "18446744073709551616")
+  expect refusal("1 2 3\n4 {word} 6")
+    == "line 2: \"{word}\" isn't a variety number, or a path drawn with . | - = + or ~"
+}
+
+test "rows with plots have to be equally wide" {
+  expect refusal("--\n1 2 3\n4 5")
+    == "line 3: this row has 2 cells, but line 2 has 3. Mark bare ground with a dot"
+  expect refusal("1\n4 |")
+    == "line 2: this row has 2 cells, but line 1 has 1. Mark bare ground with a dot"
+}
+
+test "a map needs a plot" {
+  expect refusal(each("", "checks: 1", ". .\n---")) == "the map has no plots"
+}
+
+test "a drawn grid reads back" (grid: List<[u8?; 3]>) {
+  var map = "0 . .\n", expected = "1,1=0"
+  for row_index, row in grid {
+    for column_index, cell in row {
+      map += if cell is some(variety) { "{variety} " } else { "| " }
+      if cell is some(variety) { expected += " {row_index + 2},{column_index + 1}={variety}" }
+    }
+
+    map += "\n"
+  }
+
+  expect plots_of(map) == expected
+}

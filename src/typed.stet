@@ -1,0 +1,20 @@
+// What the readers of hand-typed files have in common.
+
+// Why a file was refused.
+pub data Mistake { line: Int?, message: Text }
+
+pub Mistake is Shown {
+  fn text(self) -> Text {
+    if @line is some(line) { "line {line}: {@message}" } else { @message }
+  }
+}
+
+// Returns the text with LF for every kind of line ending, and without a byte-order mark. A byte
+// that isn't UTF-8 is harmless in a comment, and anywhere else its replacement is refused as a
+// typo.
+pub fn decode(bytes: [u8]) -> Text {
+  bytes.utf8_lossy().trim_prefix("\u{feff}").replace("\r\n", "\n").replace("\r", "\n")
+}
+
+expect decode("\u{feff}a\r\nb\rc\n") == "a\nb\nc\n"
+expect decode([0xe9]) == "\u{fffd}"
