@@ -1,9 +1,10 @@
 // A field as it was sown: a grid of cells, each of which is a plot or bare ground.
 
 pub type Variety = u64
+pub type RepeatName = Text
 
 // A gap is a path, a ditch or other unplanted ground. It keeps the mark that it was drawn with.
-pub type Cell = planted(Variety) | gap(Text)
+pub type Cell = planted(Variety, RepeatName?) | gap(Text)
 
 // Rows and columns count from 1 at the top left of the map, and gaps count too.
 pub data Position { row: Int, column: Int }
@@ -12,22 +13,28 @@ pub Position is Shown {
   fn text(self) -> Text { "row {@row} column {@column}" }
 }
 
-pub data Plot { at: Position, variety: Variety }
+// A plot that's outside all brackets has no repeat.
+pub data Plot { at: Position, variety: Variety, repeat: RepeatName? = none }
 
-pub data Field { rows: List<List<Cell>>, checks: Set<Variety> }
-
-// What the map shows at a position, if that's a plot.
-pub spec fn Field.variety_at(self, at: Position) -> Variety? {
-  if not (1 <= at.row <= @rows.size and 1 <= at.column <= @rows[at.row - 1].size) { return none }
-  if @rows[at.row - 1][at.column - 1] is :planted(variety) { variety } else { none }
+pub data Field {
+  rows: List<List<Cell>> = [],
+  checks: Set<Variety> = Set(),
+  repeats: Set<RepeatName> = Set(),
 }
 
-pub spec fn Field.is_planted(self, at: Position) -> Bool { @variety_at(at) is not none }
+// The plot that the map shows at a position, if there is one.
+pub spec fn Field.plot_at(self, at: Position) -> Plot? {
+  if not (1 <= at.row <= @rows.size and 1 <= at.column <= @rows[at.row - 1].size) { return none }
+  :planted(variety, repeat) = @rows[at.row - 1][at.column - 1] else return none
+  Plot { at, variety, repeat }
+}
+
+pub spec fn Field.is_planted(self, at: Position) -> Bool { @plot_at(at) is not none }
 
 // Lists the plots in reading order.
 pub fn Field.plots(self) -> List<Plot> {
-  // Each planted cell is listed once, with its own variety, and nothing else is listed.
-  claim every plot in result { @variety_at(plot.at) == plot.variety }
+  // Each planted cell is listed once, with its own variety and repeat, and nothing else is listed.
+  claim every plot in result { @plot_at(plot.at) == plot }
   claim every at: Position { result.count(plot => plot.at == at) == Int(@is_planted(at)) }
 
   var plots = List<Plot>()
@@ -42,8 +49,9 @@ pub fn Field.plots(self) -> List<Plot> {
           == Int((at.row, at.column) <= (row_index + 1, column_index) and @is_planted(at))
       }
 
-      if cell is :planted(variety) {
-        plots.push(Plot { at: Position { row: row_index + 1, column: column_index + 1 }, variety })
+      if cell is :planted(variety, repeat) {
+        at = Position { row: row_index + 1, column: column_index + 1 }
+        plots.push(Plot { at, variety, repeat })
       }
     }
   }

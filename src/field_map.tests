@@ -40,6 +40,39 @@ test "a map needs a plot" {
   expect refusal(each("", "checks: 1", ". .\n---")) == "the map has no plots"
 }
 
+// Lists each plot's repeat, in reading order.
+fn repeats_of(map: Str) -> Text {
+  parse(map).plots().map(plot => plot.repeat else "-").join(" ")
+}
+
+test "a bracket runs in reading order, over any number of lines" {
+  expect repeats_of("[1 2 3\n---\n4][1 2\n3 4] 9") == "1 1 1 1 2 2 2 2 -"
+}
+
+test "brackets take up no room" {
+  expect plots_of("[\n1 2\n]\n[ 3 4 ]") == "1,1=1 1,2=2 2,1=3 2,2=4"
+}
+
+test "named brackets make repeats that lie side by side" {
+  map = "[A: 1 2] | [II:3 4]\n[ A: 3 4] | [II: 1 2]"
+  expect repeats_of(map) == "A A II II A A II II"
+  expect parse(map).repeats.keys() == ["A", "II"]
+}
+
+test "brackets have to pair up" {
+  expect refusal("1\n[2\n3") == "line 2: this [ is never closed"
+  expect refusal("[1]\n2]") == "line 2: this ] has no [ before it"
+  expect refusal("[1\n[2]]") == "line 2: a repeat starts before the [ on line 1 is closed"
+}
+
+test "names are plain, and on every repeat or none" {
+  expect refusal(each("[1] [1: 1]", "[2: 1] [1]"))
+    == "line 1: name every repeat, as in [A:, or none of them"
+  expect refusal(each("[: 1]", "[=A: 1]"))
+    == "line 1: a repeat's name has to be letters or digits, as in [A:"
+  expect refusal("A: [1]").starts_with(`line 1: "A:" isn't a variety number`)
+}
+
 test "a drawn grid reads back" (grid: List<[u8?; 3]>) {
   var map = "0 . .\n", expected = "1,1=0"
   for row_index, row in grid {

@@ -3,9 +3,9 @@ import server/scenarios { CommandResult, run_command, start_command, write_file 
 
 const small_map = """
   checks: 90
-  90 | 1
+  [90 | 1]
   ------
-  2  | 90
+  [1 | 90]
   """
 
 fn with_tool(scene: fn()) {
@@ -21,18 +21,18 @@ fn refused(message: Str) -> CommandResult {
 test "the book lists the plots in walking order" with scenarios {
   with_tool(() => {
     expect run_command("book map --from bottom-left") == printed("""
-      plot,row,column,variety,check,measurement
-      1,3,1,2,no,
-      2,3,3,90,yes,
-      3,1,3,1,no,
-      4,1,1,90,yes,
+      plot,row,column,repeat,variety,check,measurement
+      1,3,1,2,1,no,
+      2,3,3,2,90,yes,
+      3,1,3,1,1,no,
+      4,1,1,1,90,yes,
       """)
     expect run_command("book map --from top-right --along columns --format table") == printed("""
-      plot  row  column  variety  check  measurement
-         1    1       3        1     no
-         2    3       3       90    yes
-         3    3       1        2     no
-         4    1       1       90    yes
+      plot  row  column  repeat  variety  check  measurement
+         1    1       3       1        1     no
+         2    3       3       2       90    yes
+         3    3       1       2        1     no
+         4    1       1       1       90    yes
       """)
   })
 }

@@ -5,7 +5,7 @@ import ./field { Field, Plot }
 
 pub type Format = csv | table
 
-const plot_headings: List<Text> = ["plot", "row", "column", "variety", "check"]
+const plot_headings: List<Text> = ["plot", "row", "column", "repeat", "variety", "check"]
 
 // The measurement column is left empty, to be filled in.
 pub fn book(field: Field, walk: [Plot], format: Format) -> Text {
@@ -16,7 +16,7 @@ pub fn book(field: Field, walk: [Plot], format: Format) -> Text {
 
 fn plot_cells(field: Field, index: Int, plot: Plot) -> List<Text> {
   check = if field.is_check(plot) { "yes" } else { "no" }
-  ["{index + 1}", "{plot.at.row}", "{plot.at.column}", "{plot.variety}", check]
+  ["{index + 1}", "{plot.at.row}", "{plot.at.column}", plot.repeat else "", "{plot.variety}", check]
 }
 
 fn lay_out(rows: [List<Text>], format: Format) -> Text {

@@ -38,7 +38,7 @@ pub fn plots_in_order(field: Field, route: Route) -> List<Plot> {
     result.count(plot => plot.at == at) == Int(field.is_planted(at))
   }
 
-  claim every plot in result { field.variety_at(plot.at) == plot.variety }
+  claim every plot in result { field.plot_at(plot.at) == plot }
 
   // It moves away from the starting corner, and never comes back to a lane that it has left.
   claim every i in 1..result.size { is_no_further(route, result[i - 1].at, result[i].at) }

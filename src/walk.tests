@@ -52,9 +52,9 @@ fn walk_on_foot(grid: [[u8?; 4]], start: Corner, along: Along) -> List<Plot> {
 }
 
 test "the walk matches one made on foot" (grid: List<[u8?; 4]>, route: Route) {
-  var field = Field { rows: [], checks: Set() }
+  var field = Field {}
   for row in grid {
-    field.rows.push(row.map(cell => if cell is some(n) { :planted(n) } else { :gap(".") }))
+    field.rows.push(row.map(cell => if cell is some(n) { :planted(n, none) } else { :gap(".") }))
   }
 
   expect plots_in_order(field, route) == walk_on_foot(grid, route.start, route.along)

@@ -20,7 +20,7 @@ expect_text() {
 
 printf '1 | 2\n3 | 4\n' > map
 expect_exit 0 "$PROGRAM" book map --from top-left
-[ "$(cut -d, -f4 out | paste -s -d ' ' -)" = 'variety 1 2 4 3' ]
+[ "$(cut -d, -f5 out | paste -s -d ' ' -)" = 'variety 1 2 4 3' ]
 
 expect_exit 2 "$PROGRAM" book missing --from top-left
 expect_text err 'no such file or folder'
