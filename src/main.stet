@@ -3,10 +3,12 @@ import cli
 import io
 import system
 import ./field_map
+import ./repeats
 import ./sheets
 import ./typed
 import ./walk
 
+const exit_warned: u8 = 1
 const exit_refused: u8 = 2
 const exit_output_lost: u8 = 3
 
@@ -34,11 +36,16 @@ fn read_typed<T: Owned>(file: cli.File, parse: fn(Str) -> T fails typed.Mistake)
   parse(typed.decode(bytes)) catch mistake { fail Refusal { message: "{file.text()}: {mistake}" } }
 }
 
-fn run(command: Command) -> Text {
+data Output { sheet: Text, warnings: List<Text> }
+
+fn run(command: Command) -> Output {
   match command {
     :book(map, options) => {
       field = read_typed(map, field_map.parse)
-      sheets.book(field, walk.plots_in_order(field, options.route()), options.format)
+      Output {
+        sheet: sheets.book(field, walk.plots_in_order(field, options.route()), options.format),
+        warnings: repeats.find_faults(field).map(fault => "{fault}"),
+      }
     }
   }
 }
@@ -50,9 +57,12 @@ fn report(exit_code: u8, message: Str) -> u8 {
 fn main() -> u8 {
   command = cli.read<Command>("fieldbook") catch e { return cli.report(e) }
   output = run(command) catch refusal { return report(exit_refused, refusal.message) }
-  io.with_stdout(add => add(output)) catch e {
+
+  // The warnings go first, so that they're still seen if the sheet is piped into `head`.
+  for warning in output.warnings { io.print_error("fieldbook: {warning}") }
+  io.with_stdout(add => add(output.sheet)) catch e {
     return report(exit_output_lost, "the output is incomplete: {e.text()}")
   }
 
-  0
+  if output.warnings.is_empty() { 0 } else { exit_warned }
 }

@@ -37,6 +37,18 @@ test "the book lists the plots in walking order" with scenarios {
   })
 }
 
+test "a faulty repeat is reported, and the book is still written" with scenarios {
+  with_tool(() => {
+    write_file("faulty", "[1 2]\n[1 1]")
+    result = run_command("book faulty --from top-left")
+    expect result.exit_code == 1 and result.stdout.lines().size == 5
+    expect result.stderr.lines() == [
+      "fieldbook: variety 1 is in repeat 2 more than once: row 2 column 1, row 2 column 2",
+      "fieldbook: variety 2 is missing from repeat 2",
+    ]
+  })
+}
+
 test "the corner is never guessed" with scenarios {
   with_tool(() => {
     result = run_command("book map")
