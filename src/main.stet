@@ -3,6 +3,7 @@ import cli
 import io
 import system
 import ./field_map
+import ./readings
 import ./repeats
 import ./sheets
 import ./typed
@@ -14,7 +15,8 @@ const exit_output_lost: u8 = 3
 
 // Turns a wheat trial's typed field map into a field book.
 type Command =
-  | book(map: cli.File, Options)  // list the plots in walking order
+  | book(map: cli.File, Options)                             // list the plots in walking order
+  | compare(map: cli.File, measurements: cli.File, Options)  // show each plot's results
 
 data Options {
   start: walk.Corner,            // the corner of the map where the walk starts
@@ -44,6 +46,15 @@ fn run(command: Command) -> Output {
       field = read_typed(map, field_map.parse)
       Output {
         sheet: sheets.book(field, walk.plots_in_order(field, options.route()), options.format),
+        warnings: repeats.find_faults(field).map(fault => "{fault}"),
+      }
+    }
+    :compare(map, measurements, options) => {
+      field = read_typed(map, field_map.parse)
+      plots = walk.plots_in_order(field, options.route())
+      taken = read_typed(measurements, text => readings.parse(text, plots))
+      Output {
+        sheet: sheets.results(field, taken, options.format),
         warnings: repeats.find_faults(field).map(fault => "{fault}"),
       }
     }

@@ -66,6 +66,27 @@ test "a map that can't be read is refused" with scenarios {
   })
 }
 
+test "measurements are mapped back to their plots" with scenarios {
+  with_tool(() => {
+    write_file("yields", "4.5 4 NA 5")
+    expect run_command("compare map yields --from bottom-left") == printed("""
+      plot,row,column,repeat,variety,check,measurement
+      1,3,1,2,1,no,4.5
+      2,3,3,2,90,yes,4.0
+      3,1,3,1,1,no,NA
+      4,1,1,1,90,yes,5.0
+      """)
+  })
+}
+
+test "measurements are refused if their count is wrong" with scenarios {
+  with_tool(() => {
+    write_file("yields", "1 2 3 4 5")
+    expect run_command("compare map yields --from top-left")
+      == refused("yields: 5 measurements for 4 plots. Each plot needs one, or NA if it was lost")
+  })
+}
+
 test "a reader that goes away ends the tool with 141" with scenarios {
   with_tool(() => {
     process = start_command("book map --from top-left")

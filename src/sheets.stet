@@ -1,7 +1,9 @@
 // Lays out what the commands print.
 import csv
 import unicode
+import ./amounts { Amount, Places }
 import ./field { Field, Plot }
+import ./readings { Reading }
 
 pub type Format = csv | table
 
@@ -12,6 +14,20 @@ pub fn book(field: Field, walk: [Plot], format: Format) -> Text {
   var rows: List<List<Text>> = [plot_headings + ["measurement"]]
   for index, plot in walk { rows.push(plot_cells(field, index, plot) + [""]) }
   lay_out(rows, format)
+}
+
+pub fn results(field: Field, readings: [Reading], format: Format) -> Text {
+  places = readings.filter_map(reading => reading.value.map(amounts.places_needed)).max() else 0
+  var rows: List<List<Text>> = [plot_headings + ["measurement"]]
+  for index, reading in readings {
+    rows.push(plot_cells(field, index, reading.plot) + [amount_cell(reading.value, places)])
+  }
+
+  lay_out(rows, format)
+}
+
+fn amount_cell(amount: Amount?, places: Places) -> Text {
+  if amount is some(known) { amounts.show(known, places) } else { "NA" }
 }
 
 fn plot_cells(field: Field, index: Int, plot: Plot) -> List<Text> {
