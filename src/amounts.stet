@@ -8,8 +8,12 @@ pub type Measurement = Amount where -1_000_000_000 < it < 1_000_000_000
 
 pub fn parse_measurement(word: Str) -> Measurement? { Measurement.of(try Amount.read(word)) }
 
+pub fn most_places(values: [Measurement]) -> Places {
+  values.map(value => places_needed(value)).max() else 0
+}
+
 // The fewest decimal places that show the amount exactly.
-pub fn places_needed(amount: Amount) -> Places {
+fn places_needed(amount: Amount) -> Places {
   var places: Places = 0
   while amount.units % last_place(places) != 0 { places += 1 }
   places
@@ -17,6 +21,27 @@ pub fn places_needed(amount: Amount) -> Places {
 
 // The value of the last of this many decimal places, in an Amount's units.
 fn last_place(places: Places) -> Int { Int(10).pow(Amount.places - places) }
+
+// A mean that's halfway between two choices is rounded away from zero, as a spreadsheet would.
+pub fn rounded_mean(values: [Measurement], places: Places) -> Amount {
+  require values.size > 0
+
+  // It's never more than half of its last place from the true mean.
+  claim 2 * (result.units * values.size - values.sum(value => value.units)).abs()
+    <= last_place(places) * values.size
+
+  step = last_place(places)
+  total = values.sum(value => i128(value.units))
+  Amount.units(Int(divide_rounding(total, i128(step) * values.size)) * step)
+}
+
+fn divide_rounding(total: i128, divisor: i128) -> i128 {
+  require divisor > 0
+  claim 2 * (result * divisor - total).abs() <= divisor
+
+  half = if total < 0 { -divisor } else { divisor }
+  (2 * total + half) / (2 * divisor)
+}
 
 // Drops only zeros, so what's shown is exact.
 pub fn show(amount: Amount, places: Places) -> Text {
@@ -28,6 +53,8 @@ pub fn show(amount: Amount, places: Places) -> Text {
 
 expect places_needed(1200) == 0 and places_needed(-0.25) == 2 and places_needed(0.000000001) == 9
 expect show(1200, 0) == "1200" and show(-0.25, 3) == "-0.250" and show(0, 1) == "0.0"
+expect rounded_mean([1, 1, 1, 2], 1) == 1.3 and rounded_mean([-1, -1, -1, -2], 1) == -1.3
+expect rounded_mean([0, 0, 1], 1) == 0.3 and rounded_mean([0, 1, 1], 1) == 0.7
 expect parse_measurement(each("1e9", "-1e9", "0.0000000001", "4,5", "nan", ".", "-", "")) is none
 
 test "what's shown reads back the same" (value: Measurement) {

@@ -3,8 +3,10 @@ import cli
 import io
 import system
 import ./field_map
+import ./nearest
 import ./readings
 import ./repeats
+import ./results
 import ./sheets
 import ./typed
 import ./walk
@@ -15,19 +17,28 @@ const exit_output_lost: u8 = 3
 
 // Turns a wheat trial's typed field map into a field book.
 type Command =
-  | book(map: cli.File, Options)                             // list the plots in walking order
-  | compare(map: cli.File, measurements: cli.File, Options)  // show each plot's results
+  // list the plots in walking order
+  | book(map: cli.File, BookOptions)
+  // show each plot's difference from its nearest checks
+  | compare(map: cli.File, measurements: cli.File, CompareOptions)
 
-data Options {
+// The corner has no default, since a wrong one would give every measurement to the wrong plot.
+data BookOptions {
   start: walk.Corner,            // the corner of the map where the walk starts
   along: walk.Along = :rows,     // what the walk goes back and forth along
   format: sheets.Format = :csv,  // how to print it
 }
 
-Command is cli.Cli
-Options is cli.Cli { start as "--from", along as "--along", format as "--format" }
+data CompareOptions {
+  start: walk.Corner,            // the corner of the map where the walk started
+  along: walk.Along = :rows,     // what the walk went back and forth along
+  nearest: nearest.Wanted = 3,   // how many check plots to average
+  format: sheets.Format = :csv,  // how to print it
+}
 
-fn Options.route(self) -> walk.Route { walk.Route { start: @start, along: @along } }
+Command is cli.Cli
+BookOptions is cli.Cli { start as "--from", along as "--along", format as "--format" }
+CompareOptions is cli.Cli { start as "--from", along as "--along", format as "--format" }
 
 // An input that can't be used. Nothing is printed but the message.
 data Refusal { message: Text }
@@ -40,24 +51,35 @@ fn read_typed<T: Owned>(file: cli.File, parse: fn(Str) -> T fails typed.Mistake)
 
 data Output { sheet: Text, warnings: List<Text> }
 
+fn book(map: cli.File, options: BookOptions) -> Output {
+  field = read_typed(map, field_map.parse)
+  plots = walk.plots_in_order(field, walk.Route { start: options.start, along: options.along })
+  Output {
+    sheet: sheets.book(field, plots, options.format),
+    warnings: repeats.find_faults(field).map(fault => "{fault}"),
+  }
+}
+
+fn compare(map: cli.File, measurements: cli.File, options: CompareOptions) -> Output {
+  field = read_typed(map, field_map.parse)
+  plots = walk.plots_in_order(field, walk.Route { start: options.start, along: options.along })
+  taken = read_typed(measurements, text => readings.parse(text, plots))
+  compared = results.compare(field, taken, options.nearest)
+
+  var warnings = repeats.find_faults(field).map(fault => "{fault}")
+  without_checks = compared.count_without_checks()
+  if without_checks > 0 {
+    count = without_checks.with_noun("plot has", "plots have")
+    warnings.push("{count} no measured check to be compared with")
+  }
+
+  Output { sheet: sheets.comparisons(field, compared, options.format), warnings }
+}
+
 fn run(command: Command) -> Output {
   match command {
-    :book(map, options) => {
-      field = read_typed(map, field_map.parse)
-      Output {
-        sheet: sheets.book(field, walk.plots_in_order(field, options.route()), options.format),
-        warnings: repeats.find_faults(field).map(fault => "{fault}"),
-      }
-    }
-    :compare(map, measurements, options) => {
-      field = read_typed(map, field_map.parse)
-      plots = walk.plots_in_order(field, options.route())
-      taken = read_typed(measurements, text => readings.parse(text, plots))
-      Output {
-        sheet: sheets.results(field, taken, options.format),
-        warnings: repeats.find_faults(field).map(fault => "{fault}"),
-      }
-    }
+    :book(map, options) => book(map, options)
+    :compare(map, measurements, options) => compare(map, measurements, options)
   }
 }
 

@@ -66,16 +66,40 @@ test "a map that can't be read is refused" with scenarios {
   })
 }
 
-test "measurements are mapped back to their plots" with scenarios {
+test "measurements are mapped back to their plots, and compared with the checks" with scenarios {
   with_tool(() => {
     write_file("yields", "4.5 4 NA 5")
     expect run_command("compare map yields --from bottom-left") == printed("""
-      plot,row,column,repeat,variety,check,measurement
-      1,3,1,2,1,no,4.5
-      2,3,3,2,90,yes,4.0
-      3,1,3,1,1,no,NA
-      4,1,1,1,90,yes,5.0
+      plot,row,column,repeat,variety,check,measurement,check_mean,difference,check_plots
+      1,3,1,2,1,no,4.5,4.50,0.00,2 4
+      2,3,3,2,90,yes,4.0,5.00,-1.00,4
+      3,1,3,1,1,no,NA,4.50,NA,2 4
+      4,1,1,1,90,yes,5.0,4.00,1.00,2
       """)
+  })
+}
+
+test "three checks are used unless another number is asked for" with scenarios {
+  with_tool(() => {
+    write_file("strip", "checks: 9\n1 9 9 9 9")
+    write_file("yields", "5 1 2 3 4")
+    command = "compare strip yields --from top-left"
+    expect run_command(command).stdout.lines()[1] == "1,1,1,,1,no,5,2.0,3.0,2 3 4"
+    expect run_command("{command} --nearest 1").stdout.lines()[1] == "1,1,1,,1,no,5,1.0,4.0,2"
+    expect run_command("{command} --nearest 0").exit_code == 2
+  })
+}
+
+test "compare reports faulty repeats, and plots that have no checks" with scenarios {
+  with_tool(() => {
+    write_file("unchecked", "[1] 2")
+    write_file("yields", "5 6")
+    result = run_command("compare unchecked yields --from top-left")
+    expect result.exit_code == 1 and result.stdout.lines()[1] == "1,1,1,1,1,no,5,NA,NA,"
+    expect result.stderr.lines() == [
+      "fieldbook: variety 2 is missing from repeat 1",
+      "fieldbook: 2 plots have no measured check to be compared with",
+    ]
   })
 }
 

@@ -3,11 +3,12 @@ import csv
 import unicode
 import ./amounts { Amount, Places }
 import ./field { Field, Plot }
-import ./readings { Reading }
+import ./results { Results }
 
 pub type Format = csv | table
 
 const plot_headings: List<Text> = ["plot", "row", "column", "repeat", "variety", "check"]
+const result_headings: List<Text> = ["measurement", "check_mean", "difference", "check_plots"]
 
 // The measurement column is left empty, to be filled in.
 pub fn book(field: Field, walk: [Plot], format: Format) -> Text {
@@ -16,11 +17,17 @@ pub fn book(field: Field, walk: [Plot], format: Format) -> Text {
   lay_out(rows, format)
 }
 
-pub fn results(field: Field, readings: [Reading], format: Format) -> Text {
-  places = readings.filter_map(reading => reading.value.map(amounts.places_needed)).max() else 0
-  var rows: List<List<Text>> = [plot_headings + ["measurement"]]
-  for index, reading in readings {
-    rows.push(plot_cells(field, index, reading.plot) + [amount_cell(reading.value, places)])
+pub fn comparisons(field: Field, results: Results, format: Format) -> Text {
+  var rows: List<List<Text>> = [plot_headings + result_headings]
+  for index, comparison in results.comparisons {
+    rows.push(
+      plot_cells(field, index, comparison.reading.plot) + [
+        amount_cell(comparison.reading.value, results.measured_places),
+        amount_cell(comparison.check_mean, results.mean_places),
+        amount_cell(comparison.difference, results.mean_places),
+        comparison.checks.map(check => "{check.number}").join(" "),
+      ]
+    )
   }
 
   lay_out(rows, format)
@@ -42,8 +49,10 @@ fn lay_out(rows: [List<Text>], format: Format) -> Text {
   }
 }
 
+// Cells hold only numbers and plain words, so none can run as a formula. The writer for
+// spreadsheets would quote every row that has a negative difference.
 fn as_csv(rows: [List<Text>]) -> Text {
-  var writer = csv.Writer.for_people(',', line_ending: :lf)
+  var writer = csv.Writer.for_programs(',', line_ending: :lf)
   for row in rows { writer.write_row(row) }
   writer.take_text()
 }
