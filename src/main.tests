@@ -79,6 +79,21 @@ test "measurements are mapped back to their plots, and compared with the checks"
   })
 }
 
+test "a filled-in book is accepted only for the walk that it was made for" with scenarios {
+  with_tool(() => {
+    blank = run_command("book map --from top-right --along columns").stdout
+    write_file("filled", "\u{feff}" + blank.replace(",\n", ",7\r\n"))
+    write_file("list", "7 7 7 7")
+    expect run_command("compare map filled --from top-right --along columns") == CommandResult {
+      stdout: run_command("compare map list --from top-right --along columns").stdout,
+    }
+
+    result = run_command("compare map filled --from top-right")
+    expect result.exit_code == 2 and result.stdout == ""
+    expect result.stderr.starts_with("fieldbook: filled: line 3: the walk is at row 1 column 1,")
+  })
+}
+
 test "three checks are used unless another number is asked for" with scenarios {
   with_tool(() => {
     write_file("strip", "checks: 9\n1 9 9 9 9")

@@ -2,12 +2,21 @@
 import unicode
 import ./amounts { Measurement }
 import ./field { Plot }
+import ./filled_book
 import ./typed { Mistake }
 
 // The value is none if the plot was lost, or couldn't be measured.
 pub data Reading { plot: Plot, value: Measurement? }
 
-pub fn parse(text: Str, walk: [Plot]) -> List<Reading> { pair_up(walk, parse_list(text)) }
+// The text is a plain list of measurements, or the field book with them filled in.
+pub fn parse(text: Str, walk: [Plot]) -> List<Reading> {
+  if not filled_book.is_book(text) { return pair_up(walk, parse_list(text)) }
+
+  entries = filled_book.entries(text)
+  readings = pair_up(walk, entries.map(entry => parse_value(entry.measurement, entry.line)))
+  for index, entry in entries { entry.check_is_for(readings[index].plot) }
+  readings
+}
 
 fn pair_up(walk: [Plot], values: [Measurement?]) -> List<Reading> {
   // Measurements are refused if, and only if, there isn't exactly one for each plot.
@@ -39,6 +48,11 @@ fn parse_list(text: Str) -> List<Measurement?> {
 }
 
 fn parse_value(word: Str, line: Int) -> Measurement? {
+  // An empty cell may have been overlooked, so it isn't taken for a lost plot.
+  if word.is_empty() {
+    fail Mistake { line, message: "the measurement is empty. Write NA if the plot was lost" }
+  }
+
   if word.equals_no_case_ascii("NA") { return none }
   value = amounts.parse_measurement(word) else fail Mistake {
     line,
