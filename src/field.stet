@@ -6,6 +6,8 @@ pub type RepeatName = Text
 // A gap is a path, a ditch or other unplanted ground. It keeps the mark that it was drawn with.
 pub type Cell = planted(Variety, RepeatName?) | gap(Text)
 
+pub fn has_plot(row: [Cell]) -> Bool { row.any(cell => cell is :planted(_, _)) }
+
 // Rows and columns count from 1 at the top left of the map, and gaps count too.
 pub data Position { row: Int, column: Int }
 

@@ -1,6 +1,6 @@
 // Reads a typed field map. README.md describes the format.
 import unicode
-import ./field { Cell, Field, RepeatName, Variety }
+import ./field { Cell, Field, RepeatName, Variety, has_plot }
 import ./typed { Mistake }
 
 // The first row that has a plot, whose width the others have to match.
@@ -72,7 +72,7 @@ fn Reader.read_row(edit self, line: Str) {
   }
 
   if cells.is_empty() { return }
-  if cells.any(cell => cell is :planted(_, _)) { @check_width(cells.size) }
+  if has_plot(cells) { @check_width(cells.size) }
   @field.rows.push(cells)
 }
 

@@ -94,6 +94,33 @@ test "a filled-in book is accepted only for the walk that it was made for" with 
   })
 }
 
+test "a grid shows the walk and the results in the shape of the field" with scenarios {
+  with_tool(() => {
+    expect run_command("book map --from bottom-left --format grid") == printed("""
+      Plot numbers (* is a check)
+      row  c1   c2   c3
+        1   4*   |    3
+        2   -    -    -
+        3   1    |    2*
+      """)
+
+    write_file("yields", "4.5 4 NA 5")
+    expect run_command("compare map yields --from bottom-left --format grid") == printed("""
+      Measurements (* is a check)
+      row   c1   c2    c3
+        1  5.0*   |    NA
+        2    -    -     -
+        3  4.5    |   4.0*
+
+      Differences from the nearest checks (* is a check)
+      row    c1   c2      c3
+        1  1.00*   |      NA
+        2     -    -       -
+        3  0.00    |   -1.00*
+      """)
+  })
+}
+
 test "three checks are used unless another number is asked for" with scenarios {
   with_tool(() => {
     write_file("strip", "checks: 9\n1 9 9 9 9")

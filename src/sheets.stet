@@ -2,22 +2,39 @@
 import csv
 import unicode
 import ./amounts { Amount, Places }
-import ./field { Field, Plot }
+import ./drawing
+import ./field { Field, Plot, Position }
 import ./results { Results }
 
-pub type Format = csv | table
+pub type Format = csv | table | grid
 
 const plot_headings: List<Text> = ["plot", "row", "column", "repeat", "variety", "check"]
 const result_headings: List<Text> = ["measurement", "check_mean", "difference", "check_plots"]
 
-// The measurement column is left empty, to be filled in.
 pub fn book(field: Field, walk: [Plot], format: Format) -> Text {
-  var rows: List<List<Text>> = [plot_headings + ["measurement"]]
-  for index, plot in walk { rows.push(plot_cells(field, index, plot) + [""]) }
-  lay_out(rows, format)
+  match format {
+    :csv => as_csv(book_rows(field, walk))
+    :table => as_table(book_rows(field, walk))
+    :grid => book_grid(field, walk)
+  }
 }
 
 pub fn comparisons(field: Field, results: Results, format: Format) -> Text {
+  match format {
+    :csv => as_csv(comparison_rows(field, results))
+    :table => as_table(comparison_rows(field, results))
+    :grid => comparison_grids(field, results)
+  }
+}
+
+// The measurement column is left empty, to be filled in.
+fn book_rows(field: Field, walk: [Plot]) -> List<List<Text>> {
+  var rows: List<List<Text>> = [plot_headings + ["measurement"]]
+  for index, plot in walk { rows.push(plot_cells(field, index, plot) + [""]) }
+  rows
+}
+
+fn comparison_rows(field: Field, results: Results) -> List<List<Text>> {
   var rows: List<List<Text>> = [plot_headings + result_headings]
   for index, comparison in results.comparisons {
     rows.push(
@@ -30,7 +47,26 @@ pub fn comparisons(field: Field, results: Results, format: Format) -> Text {
     )
   }
 
-  lay_out(rows, format)
+  rows
+}
+
+fn book_grid(field: Field, walk: [Plot]) -> Text {
+  var numbers = Map<Position, Text>()
+  for index, plot in walk { numbers[plot.at] = "{index + 1}" }
+  drawing.draw(field, "Plot numbers", numbers)
+}
+
+fn comparison_grids(field: Field, results: Results) -> Text {
+  var measurements = Map<Position, Text>(), differences = Map<Position, Text>()
+  for comparison in results.comparisons {
+    at = comparison.reading.plot.at
+    measurements[at] = amount_cell(comparison.reading.value, results.measured_places)
+    differences[at] = amount_cell(comparison.difference, results.mean_places)
+  }
+
+  drawing.draw(field, "Measurements", measurements)
+    + "\n"
+    + drawing.draw(field, "Differences from the nearest checks", differences)
 }
 
 fn amount_cell(amount: Amount?, places: Places) -> Text {
@@ -40,13 +76,6 @@ fn amount_cell(amount: Amount?, places: Places) -> Text {
 fn plot_cells(field: Field, index: Int, plot: Plot) -> List<Text> {
   check = if field.is_check(plot) { "yes" } else { "no" }
   ["{index + 1}", "{plot.at.row}", "{plot.at.column}", plot.repeat else "", "{plot.variety}", check]
-}
-
-fn lay_out(rows: [List<Text>], format: Format) -> Text {
-  match format {
-    :csv => as_csv(rows)
-    :table => as_table(rows)
-  }
 }
 
 // Cells hold only numbers and plain words, so none can run as a formula. The writer for
