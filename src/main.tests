@@ -160,3 +160,102 @@ test "a reader that goes away ends the tool with 141" with scenarios {
     expect process.wait_for_exit(1m) == 141
   })
 }
+
+// Variety 0 is the check, and a value of none is a lost plot.
+data Sown { is_check: Bool, value: i8? }
+
+// Works out a plot's check mean, difference and checks slowly, from README.md's words.
+fn expected_comparison(walked: [(Int, Int, Sown)], index: Int, wanted: Int) -> Text {
+  (row, column, sown) = walked[index]
+  var checks = List<(Int, Int, Int)>()  // Square distance, plot number and value.
+  for other_index, (other_row, other_column, other) in walked {
+    if other_index != index and other.is_check and other.value is some(value) {
+      distance = (row - other_row).pow(2) + (column - other_column).pow(2)
+      checks.push((distance, other_index + 1, value))
+    }
+  }
+
+  checks.sort()
+  furthest = checks.first_items(wanted).last() else return "NA,NA,"
+  used = checks.filter(check => check.0 <= furthest.0)
+  mean = Tenths.from_ratio(used.sum(check => check.2), used.size, :half_up) else panic("it's small")
+  difference = sown.value.map(value => (Tenths(value) - mean).text()) else "NA"
+  numbers = used.map(check => check.1).sorted().map(number => "{number}").join(" ")
+  "{mean},{difference},{numbers}"
+}
+
+type Tenths = Decimal(1)
+type FewChecks = Int where 1 <= it <= 5
+
+test "compare matches a slow model" (grid: List<[Sown?; 4]>, wanted: FewChecks) with scenarios {
+  var map = "checks: 0\n", walked = List<(Int, Int, Sown)>(), is_returning = false
+  for row_index, row in grid {
+    var in_row = List<(Int, Int, Sown)>()
+    for column_index, cell in row {
+      map += if cell is some(sown) {
+        if sown.is_check { "0 " } else { "1 " }
+      } else {
+        ". "
+      }
+
+      if cell is some(sown) { in_row.push((row_index + 1, column_index + 1, sown)) }
+    }
+
+    map += "\n"
+    if is_returning { in_row.reverse() }
+    if not in_row.is_empty() { is_returning = not is_returning }
+    walked.append(in_row)
+  }
+
+  var values = List<Text>(), expected = List<Text>()
+  for index, (row, column, sown) in walked {
+    value = sown.value.map(value => "{value}") else "NA"
+    variety = if sown.is_check { "0,yes" } else { "1,no" }
+    comparison = expected_comparison(walked, index, wanted)
+    values.push(value)
+    expected.push("{index + 1},{row},{column},,{variety},{value},{comparison}")
+  }
+
+  with_tool(() => {
+    write_file("drawn", map)
+    write_file("values", values.join("\n"))
+    result = run_command("compare drawn values --from top-left --nearest {wanted}")
+    if walked.is_empty() {
+      expect result == refused("drawn: the map has no plots")
+    } else {
+      expect result.stdout.lines()[1..].join("\n") == expected.join("\n")
+    }
+  })
+}
+
+// Changes one byte, or cuts the text off there.
+fn damaged(text: Str, position: u16, new_byte: u8?) -> List<u8> {
+  var bytes = copy text.bytes
+  index = Int(position) % bytes.size
+  if new_byte is some(byte) { bytes[index] = byte } else { bytes.truncate(index) }
+  bytes
+}
+
+test "damaged input is used or refused, and never crashes" (
+  position: u16,
+  new_byte: u8?,
+  is_map_damaged: Bool,
+  format: sheets.Format,
+) with scenarios {
+  map = "# a\nchecks: 9\n[A: 9 1] | [B: 9]\n~~\n. . | [B: 1]\n"
+  book = "row,column,variety,measurement\n1,1,9,1.5\n1,2,1,NA\n1,4,9,-2\n3,4,1,\"3\"\n"
+  with_tool(() => {
+    write_file("map", map)
+    write_file("book", book)
+    if is_map_damaged {
+      write_file("map", damaged(map, position, new_byte))
+    } else {
+      write_file("book", damaged(book, position, new_byte))
+    }
+
+    result = run_command("compare map book --from top-left --format {format.name}")
+    expect 0 <= result.exit_code <= 2
+    expect result.stdout.is_empty() == (result.exit_code == 2)
+    expect result.stderr.is_empty() == (result.exit_code == 0)
+  })
+}
