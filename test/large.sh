@@ -1,0 +1,26 @@
+#!/bin/sh
+# Runs the built program on a field of 40,000 plots, which is larger than most nurseries.
+set -eu
+
+# Four repeats of 50 rows by 200 columns, with a path after each. Every tenth plot is a check.
+awk 'BEGIN {
+  print "checks: 0"
+  for (repeat = 0; repeat < 4; repeat++) {
+    print "["
+    variety = 0
+    for (row = 0; row < 50; row++) {
+      for (column = 0; column < 200; column++) printf "%d ", (column + 3 * row) % 10 ? ++variety : 0
+      print ""
+    }
+    print "]\n-----"
+  }
+}' > map
+
+"$PROGRAM" book map --from bottom-right --along columns > book
+[ "$(wc -l < book)" -eq 40001 ]
+[ "$(sed 1d book | cut -d, -f2,3 | sort -u | wc -l)" -eq 40000 ]
+
+# Each check yields 50, and every other plot its variety number, so each difference is known.
+awk -F, 'NR == 1 { print; next } { print $0 ($6 == "yes" ? 50 : $5) }' book > filled
+"$PROGRAM" compare map filled --from bottom-right --along columns > results
+[ "$(awk -F, 'NR > 1 && $9 == ($6 == "yes" ? 0 : $5 - 50)' results | wc -l)" -eq 40000 ]
