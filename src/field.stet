@@ -41,10 +41,6 @@ pub fn Field.plots(self) -> List<Plot> {
 
   var plots = List<Plot>()
   for row_index, row in @rows {
-    invariant every at: Position {
-      plots.count(plot => plot.at == at) == Int(at.row <= row_index and @is_planted(at))
-    }
-
     for column_index, cell in row {
       invariant every at: Position {
         plots.count(plot => plot.at == at)

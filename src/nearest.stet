@@ -25,11 +25,6 @@ pub fn checks_near(at: Position, checks: [Check], wanted: Wanted) -> List<Check>
   claim result == checks.filter(check => is_among_nearest(check, checks, at, wanted))
 
   reach = reach_of(at, checks, wanted) else return []
-  proof filter_same(
-    checks,
-    check => check.at != at and exact_square_distance(check.at, at) <= reach,
-    check => is_among_nearest(check, checks, at, wanted),
-  )
   checks.filter(check => check.at != at and square_distance(check.at, at) <= reach)
 }
 
@@ -44,6 +39,8 @@ fn reach_of(at: Position, checks: [Check], wanted: Wanted) -> Int? {
   if others.is_empty() { return none }
   distances = others.map(check => square_distance(check.at, at))
   reach = nth_smallest(distances, min(wanted, others.size))
+
+  // Too few checks lie short of the reach, and enough lie within it. So it's the cutoff.
   prove count_nearer(checks, at, reach) < wanted
   prove distances.count(distance => distance <= reach)
     == others.count(check => exact_square_distance(check.at, at) <= reach)
