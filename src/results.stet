@@ -23,6 +23,10 @@ pub fn compare(field: Field, readings: [Reading], wanted: Wanted) -> Results {
       == nearest.checks_near(comparison.reading.plot.at, measured_checks(field, readings), wanted)
   }
 
+  claim every comparison in result.comparisons {
+    comparison == compare_plot(comparison.reading, comparison.checks, result.mean_places)
+  }
+
   measured_places = amounts.most_places(readings.filter_map(reading => reading.value))
   mean_places = min(measured_places + 1, Amount.places)
   checks = measured_checks(field, readings)
