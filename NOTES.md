@@ -22,3 +22,20 @@ SPEC.md is a brief, so these are guesses that a breeder should look at.
 5. I'm told of every variety that's missing from a repeat or doubled in one, and never of a declared
    check.
 6. A plot's difference is from its nearest measured checks, and never from itself.
+
+## Other rules
+- A variety is a whole number below 2^64, and 007 is the same variety as 7.
+- Checks may be declared anywhere in the map, on several lines, with or without commas. One that's
+  declared but never planted isn't reported.
+- Brackets can't nest. Unnamed repeats are numbered from 1. Names are ASCII letters and digits,
+  upper and lower case differ, and either every repeat has a name or none has.
+- A plot outside all brackets is walked and compared, but is in no repeat.
+- A map with no plots is refused.
+- A measurement has at most 9 digits on each side of its decimal point, so that sums are exact. A
+  longer one is refused and not rounded, and so is a decimal comma.
+- An empty measurement cell in a book is refused, since it may have been overlooked. The book may be
+  saved with commas, semicolons or tabs, and extra columns are ignored.
+- Means and differences have one more decimal place than the finest measurement needs, up to 9. A
+  half is rounded away from zero.
+- If there are fewer measured checks than were asked for, all are used. A plot with none has NA for
+  its difference, and that's reported.
