@@ -27,6 +27,15 @@ pub fn compare(field: Field, readings: [Reading], wanted: Wanted) -> Results {
     comparison == compare_plot(comparison.reading, comparison.checks, result.mean_places)
   }
 
+  // No plot is judged against itself, a new variety, a lost plot or the same check twice.
+  claim every comparison in result.comparisons {
+    is_in_walking_order(comparison.checks) and every check in comparison.checks {
+      check.at != comparison.reading.plot.at
+        and 1 <= check.number <= readings.size
+        and is_check_for(field, check, readings[check.number - 1])
+    }
+  }
+
   measured_places = amounts.most_places(readings.filter_map(reading => reading.value))
   mean_places = min(measured_places + 1, Amount.places)
   checks = measured_checks(field, readings)
@@ -50,6 +59,9 @@ fn measured_checks(field: Field, readings: [Reading]) -> List<Check> {
     }
   }
 
+  // They're in walking order, so none is listed twice.
+  claim is_in_walking_order(result)
+
   var checks = List<Check>()
   for index, reading in readings {
     if field.is_check(reading.plot) and reading.value is some(value) {
@@ -66,7 +78,15 @@ spec fn is_check_for(field: Field, check: Check, reading: Reading) -> Bool {
     and reading.value == check.value
 }
 
+spec fn is_in_walking_order(checks: [Check]) -> Bool {
+  every j in 0..checks.size {
+    every i in 0..j { checks[i].number < checks[j].number }
+  }
+}
+
 fn compare_plot(reading: Reading, take checks: List<Check>, places: Places) -> Comparison {
+  claim result.reading == reading and result.checks == old checks
+
   // The mean is that of the checks that are listed.
   claim (result.check_mean is none) == result.checks.is_empty()
   claim if result.check_mean is some(mean) {

@@ -43,3 +43,9 @@ test "plots with no check to use are counted" {
   expect results_of("checks: 3\n1 2 3", "1 2 3", 3).count_without_checks() == 1
   expect results_of("checks: 2 3\n1 2 3", "1 2 3", 3).count_without_checks() == 0
 }
+
+test "a check counts as one of the nearest, and no more" {
+  results = results_of("checks: 9\n1 9 9 9", "0 10 20 60", 2)
+  expect results.comparisons[0].checks.map(check => check.number) == [2, 3]
+  expect results.comparisons[0].check_mean == 15
+}
