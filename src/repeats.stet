@@ -16,6 +16,10 @@ spec fn times_sown(plots: [Plot], repeat: RepeatName, variety: Variety) -> Int {
   plots.count(plot => plot.repeat == repeat and plot.variety == variety)
 }
 
+spec fn where_sown(plots: [Plot], repeat: RepeatName, variety: Variety) -> [Plot] {
+  plots.filter(plot => plot.repeat == repeat and plot.variety == variety)
+}
+
 // Lists the faults by repeat, and then by variety number.
 pub fn find_faults(field: Field) -> List<Fault> {
   // Every variety that's missing or doubled is reported, unless it's a check.
@@ -36,6 +40,13 @@ pub fn find_faults(field: Field) -> List<Fault> {
       and fault.plots.size != 1
   }
 
+  // Each names just that variety's own plots in that repeat, and none is reported twice.
+  claim every fault in result {
+    fault.plots == where_sown(field.plots(), fault.repeat, fault.variety)
+  }
+
+  claim result.all_distinct(fault => (fault.repeat, fault.variety))
+
   plots = field.plots()
   varieties = new_varieties(plots, field.checks)
   var faults = List<Fault>()
@@ -50,10 +61,13 @@ fn new_varieties(plots: [Plot], checks: Set<Variety>) -> List<Variety> {
     not checks.has(variety) and plots.any(plot => plot.variety == variety)
   }
 
+  claim result.all_distinct(variety => variety)
+
   Set.of(plots.map(plot => plot.variety)).difference(checks).keys().sorted()
 }
 
 fn faults_in(repeat: RepeatName, plots: [Plot], varieties: [Variety]) -> List<Fault> {
+  proved require varieties.all_distinct(variety => variety)
   claim every variety in varieties {
     times_sown(plots, repeat, variety) == 1
       or any fault in result { fault.repeat == repeat and fault.variety == variety }
@@ -66,6 +80,9 @@ fn faults_in(repeat: RepeatName, plots: [Plot], varieties: [Variety]) -> List<Fa
       and fault.plots.size != 1
   }
 
+  claim every fault in result { fault.plots == where_sown(plots, repeat, fault.variety) }
+  claim result.all_distinct(fault => fault.variety)
+
   sown = plots_by_variety(plots, repeat)
   varieties
     .map(variety => Fault { repeat, variety, plots: sown.get(variety) else [] })
@@ -77,10 +94,14 @@ fn plots_by_variety(plots: [Plot], repeat: RepeatName) -> Map<Variety, List<Plot
     (result.get(variety)?.size else 0) == times_sown(plots, repeat, variety)
   }
 
+  claim every variety: Variety {
+    (result.get(variety) else []) == where_sown(plots, repeat, variety)
+  }
+
   var sown = Map<Variety, List<Plot>>()
   for index, plot in plots {
     invariant every variety: Variety {
-      (sown.get(variety)?.size else 0) == times_sown(plots[..index], repeat, variety)
+      (sown.get(variety) else []) == where_sown(plots[..index], repeat, variety)
     }
 
     if plot.repeat == repeat { sown.get_or_insert(plot.variety, []).push(plot) }

@@ -14,6 +14,13 @@ test "a variety typed in another's place is doubled, and the other is missing" {
   ]
 }
 
+test "a fault is reported once, with only its own repeat's plots" {
+  expect faults_of("[A: 1 1] [B: 1 2]\n[A: 2 1] [B: . 1]\n1 . . .") == [
+    "variety 1 is in repeat A more than once: row 1 column 1, row 1 column 2, row 2 column 2",
+    "variety 1 is in repeat B more than once: row 1 column 3, row 2 column 4",
+  ]
+}
+
 test "a declared check may be missing or doubled" {
   map = "[1 9 9]\n[1 8 .]"
   expect faults_of("checks: 7 8 9\n{map}").is_empty()
