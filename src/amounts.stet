@@ -6,7 +6,16 @@ pub type Places = Int where 0 <= it <= 9
 // The range keeps the difference of two measurements within an Amount.
 pub type Measurement = Amount where -1_000_000_000 < it < 1_000_000_000
 
-pub fn parse_measurement(word: Str) -> Measurement? { Measurement.of(try Amount.read(word)) }
+pub fn parse_measurement(word: Str) -> Measurement? {
+  // The number is taken as it's written, and is never rounded or cut to fit.
+  claim if Amount.read(word) is some(amount) and -1_000_000_000 < amount < 1_000_000_000 {
+    result is some(value) and value == amount
+  } else {
+    result is none
+  }
+
+  Measurement.of(try Amount.read(word))
+}
 
 pub fn most_places(values: [Measurement]) -> Places {
   values.map(value => places_needed(value)).max() else 0

@@ -41,8 +41,16 @@ fn cell_under(reader: csv.Reader, heading: Str) -> Text {
   unicode.trim(cell)
 }
 
+pub spec fn Entry.is_for(self, plot: Plot) -> Bool {
+  parsed_int(@row) == plot.at.row
+    and parsed_int(@column) == plot.at.column
+    and @variety.to_u64() == plot.variety
+}
+
 // This catches a book that was sorted, or was made from another corner or another map.
 pub fn Entry.check_is_for(self, plot: Plot) {
+  claim succeeds == @is_for(plot)
+
   if @row.to_int() == plot.at.row
       and @column.to_int() == plot.at.column
       and @variety.to_u64() == plot.variety {

@@ -68,3 +68,76 @@ test "a book for another walk or another map is refused" {
     == "line 3: the walk is at row 1 column 3, variety 8, but the book has row {row} "
       + "column {column}, variety {variety}. Check its order, the map, --from and --along"
 }
+
+// Some of these plots differ only in their row, and some only in their column.
+const similar_plots = "7 7 8\n7 | 8"
+
+type FewRows = Int where 0 <= it <= 4
+type Slip = swap(FewRows, FewRows) | drop(FewRows) | add(FewRows) | overwrite(FewRows, FewRows)
+type FewSlips = List<Slip> where it.size <= 3
+
+// Which of the five plots each row of a book is for, after these slips in a spreadsheet.
+fn order_after(slips: [Slip]) -> List<Int> {
+  var order: List<Int> = [0, 1, 2, 3, 4]
+  for slip in slips {
+    size = order.size
+    match slip {
+      :swap(a, b) => order.swap(a % size, b % size)
+      :drop(row) => _ = order.remove(row % size)
+      :add(plot) => order.push(plot)
+      :overwrite(row, plot) => order[row % size] = plot
+    }
+  }
+
+  order
+}
+
+table Separator | text: Str {
+  comma         | ","
+  semicolon     | ";"
+  tab           | "\t"
+}
+
+// How a spreadsheet saved the book. Its columns are rotated to start at `first_column`.
+data Saving { separator: Separator, first_column: FewRows, blank_before: FewRows? }
+
+fn Saving.line(self, cells: [Text]) -> Text {
+  (cells[@first_column..] + cells[..@first_column]).join(@separator.text) + "\n"
+}
+
+test "a book is accepted only while its rows are the walk's" (
+  slips: FewSlips,
+  values: [Measurement?; 5],
+  saving: Saving,
+) {
+  walk = field_map.parse(similar_plots).plots()
+  order = order_after(slips)
+  var text = saving.line(["row", "column", "variety", "measurement", "notes"])
+  for row, turn in order {
+    if saving.blank_before is some(blank) and blank == row {
+      text += saving.line(["", "", "", "", ""])
+    }
+
+    plot = walk[turn]
+    value = values[turn].map(value => value.text()) else "NA"
+    text += saving.line(["{plot.at.row}", "{plot.at.column}", "{plot.variety}", value, `"a, b; c"`])
+  }
+
+  if order == [0, 1, 2, 3, 4] {
+    expect parse(text, walk) == List.filled_by(5, i => Reading { plot: walk[i], value: values[i] })
+  } else {
+    reason = if order.size == 5 { "the walk is at" } else { "{order.size} measurements for 5" }
+    expect refusal(text, walk).starts_with(reason)
+  }
+}
+
+fn refusal(text: Str, walk: [Plot]) -> Text {
+  _ = parse(text, walk) catch mistake { return mistake.message }
+  "accepted"
+}
+
+test "a row that's only partly filled in isn't passed over" {
+  expect outcome("{book}\n,,,,,,5").starts_with("4 measurements for 3 plots")
+  expect outcome("{book}\n,,,,,,\n4,1,5,,9,no,1").starts_with("4 measurements for 3 plots")
+  expect outcome("{book}\n4,1,5,,9,no,").starts_with("line 5: the measurement is empty")
+}

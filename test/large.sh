@@ -24,3 +24,14 @@ awk 'BEGIN {
 awk -F, 'NR == 1 { print; next } { print $0 ($6 == "yes" ? 50 : $5) }' book > filled
 "$PROGRAM" compare map filled --from bottom-right --along columns > results
 [ "$(awk -F, 'NR > 1 && $9 == ($6 == "yes" ? 0 : $5 - 50)' results | wc -l)" -eq 40000 ]
+
+# One measurement too many is noticed at this size too, in a book and in a list.
+tail -n 1 filled | cat filled - > long-book
+sed 1d long-book | cut -d, -f7 > long-list
+for long in long-book long-list; do
+  code=0
+  "$PROGRAM" compare map "$long" --from bottom-right --along columns > results 2> err || code=$?
+  [ "$code" -eq 2 ]
+  [ ! -s results ]
+  grep -qF '40,001 measurements for 40,000 plots' err
+done
