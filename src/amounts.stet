@@ -17,19 +17,52 @@ pub fn parse_measurement(word: Str) -> Measurement? {
   Measurement.of(try Amount.read(word))
 }
 
+// Whether this many decimal places show the amount with nothing lost.
+pub spec fn is_exact_to(amount: Amount, places: Places) -> Bool {
+  amount.units % last_place(places) == 0
+}
+
 pub fn most_places(values: [Measurement]) -> Places {
+  // They're enough for every value, and one fewer wouldn't be.
+  claim every value in values { is_exact_to(value, result) }
+  claim result == 0 or any value in values { not is_exact_to(value, result - 1) }
+
   values.map(value => places_needed(value)).max() else 0
 }
 
 // The fewest decimal places that show the amount exactly.
 fn places_needed(amount: Amount) -> Places {
+  claim every places: Places { is_exact_to(amount, places) == (places >= result) }
+
   var places: Places = 0
-  while amount.units % last_place(places) != 0 { places += 1 }
+  while amount.units % last_place(places) != 0 {
+    invariant every fewer: Places { fewer >= places or not is_exact_to(amount, fewer) }
+
+    places += 1
+  }
+
+  prove every more: Places { more < places or is_exact_to(amount, more) } by {
+    more_places_lose_nothing(amount, places, more)
+  }
+
   places
 }
 
+proof fn more_places_lose_nothing(amount: Amount, places: Places, more: Places) {
+  claim if places <= more and is_exact_to(amount, places) { is_exact_to(amount, more) }
+
+  if places < more {
+    more_places_lose_nothing(amount, places, more - 1)
+    prove if is_exact_to(amount, more - 1) { is_exact_to(amount, more) } by { cases more }
+  }
+}
+
 // The value of the last of this many decimal places, in an Amount's units.
-fn last_place(places: Places) -> Int { Int(10).pow(Amount.places - places) }
+fn last_place(places: Places) -> Int {
+  claim result * Int(10).power(places) == Amount(1).units
+
+  Int(10).pow(Amount.places - places)
+}
 
 // A mean that's halfway between two choices is rounded away from zero, as a spreadsheet would.
 pub fn rounded_mean(values: [Measurement], places: Places) -> Amount {
@@ -39,6 +72,14 @@ pub fn rounded_mean(values: [Measurement], places: Places) -> Amount {
   claim 2 * (result.units * values.size - values.sum(value => value.units)).abs()
     <= last_place(places) * values.size
 
+  claim is_exact_to(result, places)
+
+  // A tie goes away from zero.
+  spec sum = values.sum(value => value.units)
+  claim if 2 * (result.units * values.size - sum).abs() == last_place(places) * values.size {
+    (result.units * values.size).abs() > sum.abs()
+  }
+
   step = last_place(places)
   total = values.sum(value => i128(value.units))
   Amount.units(Int(divide_rounding(total, i128(step) * values.size)) * step)
@@ -47,6 +88,9 @@ pub fn rounded_mean(values: [Measurement], places: Places) -> Amount {
 fn divide_rounding(total: i128, divisor: i128) -> i128 {
   require divisor > 0
   claim 2 * (result * divisor - total).abs() <= divisor
+  claim if 2 * (result * divisor - total).abs() == divisor {
+    (result * divisor).abs() > total.abs()
+  }
 
   half = if total < 0 { -divisor } else { divisor }
   (2 * total + half) / (2 * divisor)

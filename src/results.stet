@@ -36,6 +36,10 @@ pub fn compare(field: Field, readings: [Reading], wanted: Wanted) -> Results {
     }
   }
 
+  // Measurements get the places that the finest of them needs, and means one more, up to 9.
+  claim result.measured_places == amounts.most_places(readings.filter_map(reading => reading.value))
+  claim result.mean_places == min(result.measured_places + 1, 9)
+
   measured_places = amounts.most_places(readings.filter_map(reading => reading.value))
   mean_places = min(measured_places + 1, Amount.places)
   checks = measured_checks(field, readings)
