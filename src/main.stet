@@ -51,7 +51,25 @@ fn read_typed<T: Owned>(file: cli.File, parse: fn(Str) -> T fails typed.Mistake)
 
 data Output { sheet: Text, warnings: List<Text> }
 
+spec fn warns_of(warnings: [Text], faults: [repeats.Fault]) -> Bool {
+  every i, fault in faults { warnings.get(i) == "{fault}" }
+}
+
 fn book(map: cli.File, options: BookOptions) -> Output {
+  spec route = walk.Route { start: options.start, along: options.along }
+
+  // What's laid out is the whole walk of the map that was read, by the route that was asked for.
+  claim before sheets.book(shown, walked, _) {
+    last field_map.parse returned parsed
+      and identical(parsed, shown)
+      and walked == walk.plots_in_order(shown, route)
+  }
+
+  // Each of that map's faults gets a warning.
+  claim if succeeds {
+    last field_map.parse returned parsed and warns_of(result.warnings, repeats.find_faults(parsed))
+  }
+
   field = read_typed(map, field_map.parse)
   plots = walk.plots_in_order(field, walk.Route { start: options.start, along: options.along })
   Output {
@@ -61,6 +79,30 @@ fn book(map: cli.File, options: BookOptions) -> Output {
 }
 
 fn compare(map: cli.File, measurements: cli.File, options: CompareOptions) -> Output {
+  spec route = walk.Route { start: options.start, along: options.along }
+
+  // The measurements are all that their file holds.
+  claim before readings.parse(text, _) {
+    any io.read(from, _) returned bytes {
+      from == measurements.path() and text == typed.decode(bytes)
+    }
+  }
+
+  // Results are laid out only for measurements that were accepted for that same walk.
+  claim before sheets.comparisons(shown, outcome, _) {
+    last field_map.parse returned parsed
+      and identical(parsed, shown)
+      and any readings.parse(_, walked) returned accepted {
+        walked == walk.plots_in_order(shown, route)
+          and outcome == results.compare(shown, accepted, options.nearest)
+      }
+  }
+
+  // Each of that map's faults gets a warning.
+  claim if succeeds {
+    last field_map.parse returned parsed and warns_of(result.warnings, repeats.find_faults(parsed))
+  }
+
   field = read_typed(map, field_map.parse)
   plots = walk.plots_in_order(field, walk.Route { start: options.start, along: options.along })
   taken = read_typed(measurements, text => readings.parse(text, plots))
@@ -88,6 +130,9 @@ fn report(exit_code: u8, message: Str) -> u8 {
 }
 
 fn main() -> u8 {
+  // No sheet is printed after a refusal.
+  claim before io.with_stdout(_) { run returned _ }
+
   command = cli.read<Command>("fieldbook") catch e { return cli.report(e) }
   output = run(command) catch refusal { return report(exit_refused, refusal.message) }
 
