@@ -1,4 +1,6 @@
 // Reads a typed field map. README.md describes the format.
+part proofs/field_map
+
 import unicode
 import ./field { Cell, Field, RepeatName, Variety, has_plot }
 import ./typed { Mistake }
@@ -17,8 +19,35 @@ type Reader {
 }
 
 pub fn parse(text: Str) -> Field {
+  // Each number is a plot in its own row and column, and no plot or gap is lost or made up.
+  claim if succeeds {
+    grid_of(result) == text.lines().flat_map(line => rows_on(unicode.trim(line)))
+  }
+
+  // The checks are just those that were declared.
+  claim if succeeds {
+    every variety: Variety {
+      result.checks.has(variety)
+        == text.lines().any(line => declares_check(unicode.trim(line), variety))
+    }
+  }
+
+  // No plot is in a repeat that would go unchecked.
+  claim if succeeds {
+    every row in result.rows { are_listed(row, result.repeats) }
+  }
+
   var reader = Reader {}
   for index, line in text.lines() {
+    invariant grid_of(reader.field)
+      == text.lines()[..index].flat_map(done => rows_on(unicode.trim(done)))
+    invariant every variety: Variety {
+      reader.field.checks.has(variety)
+        == text.lines()[..index].any(done => declares_check(unicode.trim(done), variety))
+    }
+
+    invariant reader.lists_its_repeats()
+
     reader.line = index + 1
     reader.read_line(unicode.trim(line))
   }
@@ -34,31 +63,76 @@ pub fn parse(text: Str) -> Field {
 fn Reader.mistake(self, message: Str) -> Mistake { Mistake { line: @line, message } }
 
 fn Reader.read_line(edit self, line: Str) {
+  claim if succeeds { grid_of(@field) == grid_of(old @field) + rows_on(line) }
+  claim if succeeds {
+    every variety: Variety {
+      @field.checks.has(variety)
+        == ((old @field).checks.has(variety) or declares_check(line, variety))
+    }
+  }
+
+  claim if (old self).lists_its_repeats() { @lists_its_repeats() }
+
   // Only a whole line can be a comment, so that a ditch drawn with # can't hide the plots beyond
   // it.
   if line.starts_with("#") { return }
 
+  if after_checks_label(line) is some(numbers) { @read_checks(numbers) } else { @read_row(line) }
+}
+
+fn after_checks_label(line: Str) -> Str? {
   (label, rest) = line.cut(':')
-  if rest is some(numbers) and label.trim().equals_no_case_ascii("checks") {
-    @read_checks(numbers)
-  } else {
-    @read_row(line)
-  }
+  if label.trim().equals_no_case_ascii("checks") { rest } else { none }
 }
 
 fn Reader.read_checks(edit self, numbers: Str) {
+  claim if succeeds {
+    every variety: Variety {
+      @field.checks.has(variety)
+        == ((old @field).checks.has(variety)
+          or has_number(unicode.words(numbers.replace(",", " ")), variety))
+    }
+  }
+
   spaced = numbers.replace(",", " ")
-  for word in unicode.words(spaced) {
+  for index, word in unicode.words(spaced) {
+    invariant every check: Variety {
+      @field.checks.has(check)
+        == ((old @field).checks.has(check) or has_number(unicode.words(spaced)[..index], check))
+    }
+
     variety = parse_variety(word) else fail @mistake("the check \"{word}\" isn't a variety number")
     @field.checks.add(variety)
   }
 }
 
+// Makes each bracket and each name a word of its own.
+fn space_out_brackets(line: Str) -> Text {
+  line.replace("[", " [ ").replace("]", " ] ").replace(":", ": ")
+}
+
 fn Reader.read_row(edit self, line: Str) {
-  spaced = line.replace("[", " [ ").replace("]", " ] ").replace(":", ": ")
-  words = unicode.words(spaced)
+  spaced = space_out_brackets(line)
+  cells = @read_cells(unicode.words(spaced))
+  if cells.is_empty() { return }
+  if has_plot(cells) { @check_width(cells.size) }
+  @field.rows.push(cells)
+}
+
+fn Reader.read_cells(edit self, words: [Str]) -> List<Cell> {
+  claim if succeeds { varieties_in(result) == varieties_among(words) }
+  claim @field.rows == old @field.rows
+  claim if (old self).lists_its_repeats() {
+    @lists_its_repeats() and if succeeds { are_listed(result, @field.repeats) }
+  }
+
   var cells = List<Cell>(), index = 0
   while words.get(index) is some(word) {
+    invariant 0 <= index <= words.size and varieties_in(cells) == varieties_among(words[..index])
+    invariant if (old self).lists_its_repeats() {
+      @lists_its_repeats() and are_listed(cells, @field.repeats)
+    }
+
     index += 1
     match word {
       "[" => {
@@ -71,12 +145,16 @@ fn Reader.read_row(edit self, line: Str) {
     }
   }
 
-  if cells.is_empty() { return }
-  if has_plot(cells) { @check_width(cells.size) }
-  @field.rows.push(cells)
+  cells
 }
 
 fn Reader.read_cell(self, word: Str) -> Cell {
+  claim if succeeds {
+    variety_in(result) == word.to_u64() and not word.ends_with(":")
+  }
+
+  claim if succeeds and result is :planted(_, repeat) { repeat == @open_bracket?.repeat }
+
   if word.bytes.all(byte => byte is '.' | '|' | '-' | '=' | '+' | '~') { return :gap(word) }
   variety = parse_variety(word)
     else fail @mistake("\"{word}\" isn't a variety number, or a path drawn with . | - = + or ~")
