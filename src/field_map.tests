@@ -1,3 +1,5 @@
+import ./sketches { Sketch }
+
 // Lists each plot as ROW,COLUMN=VARIETY.
 fn plots_of(map: Str) -> Text {
   parse(map).plots().map(plot => "{plot.at.row},{plot.at.column}={plot.variety}").join(" ")
@@ -85,4 +87,15 @@ test "a drawn grid reads back" (grid: List<[u8?; 3]>) {
   }
 
   expect plots_of(map) == expected
+}
+
+test "a map with brackets, names, paths and checks reads back" (sketch: Sketch) {
+  drawn = sketch.draw()
+  if sketch.has_plot() {
+    field = parse(drawn.text)
+    expect field == drawn.field
+    expect field.repeats.keys() == drawn.field.repeats.keys()
+  } else {
+    expect refusal(drawn.text) == "the map has no plots"
+  }
 }
