@@ -1,5 +1,9 @@
 // These tests run the real main on a simulated machine.
+import arrays
 import server/scenarios { CommandResult, run_command, start_command, write_file }
+import ./field { Field, Plot }
+import ./on_foot { walk_on_foot }
+import ./sketches { Sketch }
 
 const small_map = """
   checks: 90
@@ -187,25 +191,23 @@ fn expected_comparison(walked: [(Int, Int, Sown)], index: Int, wanted: Int) -> T
 type Tenths = Decimal(1)
 type FewChecks = Int where 1 <= it <= 5
 
-test "compare matches a slow model" (grid: List<[Sown?; 4]>, wanted: FewChecks) with scenarios {
-  var map = "checks: 0\n", walked = List<(Int, Int, Sown)>(), is_returning = false
-  for row_index, row in grid {
-    var in_row = List<(Int, Int, Sown)>()
-    for column_index, cell in row {
-      map += if cell is some(sown) {
-        if sown.is_check { "0 " } else { "1 " }
-      } else {
-        ". "
-      }
+fn flags(route: walk.Route) -> Text {
+  "--from {route.start.name.replace("_", "-")} --along {route.along.name}"
+}
 
-      if cell is some(sown) { in_row.push((row_index + 1, column_index + 1, sown)) }
-    }
-
+test "compare matches a slow model" (grid: List<[Sown?; 4]>, route: walk.Route, wanted: FewChecks)
+    with scenarios {
+  varieties = grid.map(row => arrays.map(row, cell => cell.map(sown => u8(Int(not sown.is_check)))))
+  var map = "checks: 0\n"
+  for row in varieties {
+    for cell in row { map += cell.map(variety => "{variety} ") else ". " }
     map += "\n"
-    if is_returning { in_row.reverse() }
-    if not in_row.is_empty() { is_returning = not is_returning }
-    walked.append(in_row)
   }
+
+  walked = walk_on_foot(varieties, route.start, route.along).map(plot => {
+    sown = grid[plot.at.row - 1][plot.at.column - 1] else panic("only plots are walked")
+    (plot.at.row, plot.at.column, sown)
+  })
 
   var values = List<Text>(), expected = List<Text>()
   for index, (row, column, sown) in walked {
@@ -219,11 +221,99 @@ test "compare matches a slow model" (grid: List<[Sown?; 4]>, wanted: FewChecks) 
   with_tool(() => {
     write_file("drawn", map)
     write_file("values", values.join("\n"))
-    result = run_command("compare drawn values --from top-left --nearest {wanted}")
+    result = run_command("compare drawn values {flags(route)} --nearest {wanted}")
     if walked.is_empty() {
       expect result == refused("drawn: the map has no plots")
     } else {
       expect result.stdout.lines()[1..].join("\n") == expected.join("\n")
+    }
+  })
+}
+
+// The plots of a sketch's field in walking order, each with its repeat.
+fn expected_walk(field: Field, route: walk.Route) -> List<Plot> {
+  var grid = List<[u8?; 4]>(), repeat_at = Map<(Int, Int), Text>()
+  for row_index, row in field.rows {
+    grid.push([none; 4])
+    for column_index, cell in row {
+      :planted(variety, repeat) = cell else continue
+      grid[row_index][column_index] = u8(variety)
+      if repeat is some(name) { repeat_at[(row_index + 1, column_index + 1)] = name }
+    }
+  }
+
+  walk_on_foot(grid, route.start, route.along)
+    .map(plot => Plot { ..plot, repeat: repeat_at.get((plot.at.row, plot.at.column)) })
+}
+
+fn expected_faults(field: Field, walked: [Plot]) -> Text {
+  plots = walked.sorted_by(plot => (plot.at.row, plot.at.column))
+  var report = ""
+  for repeat in field.repeats {
+    for variety in [u64(0), 1, 2, 3] {
+      sown = plots.filter(plot => plot.variety == variety)
+      if sown.is_empty() or field.checks.has(variety) { continue }
+      places = sown
+        .filter(plot => plot.repeat == repeat)
+        .map(plot => "row {plot.at.row} column {plot.at.column}")
+      start = "fieldbook: variety {variety} is"
+      if places.is_empty() { report += "{start} missing from repeat {repeat}\n" }
+      if places.size > 1 {
+        report += "{start} in repeat {repeat} more than once: {places.join(", ")}\n"
+      }
+    }
+  }
+
+  report
+}
+
+test "a book is written, filled in and mapped back, with its faults reported" (
+  sketch: Sketch,
+  route: walk.Route,
+) with scenarios {
+  if not sketch.has_plot() { return }
+  drawn = sketch.draw()
+  walked = expected_walk(drawn.field, route)
+  faults = expected_faults(drawn.field, walked)
+
+  // Each measurement spells out where it was taken.
+  headings = "plot,row,column,repeat,variety,check,measurement"
+  var blank = "{headings}\n", filled = "{headings}\n", list = ""
+  for index, plot in walked {
+    check = if drawn.field.checks.has(plot.variety) { "yes" } else { "no" }
+    place = "{plot.at.row},{plot.at.column}"
+    cells = "{index + 1},{place},{plot.repeat else ""},{plot.variety},{check}"
+    value = 10 * plot.at.row + plot.at.column
+    blank += "{cells},\n"
+    filled += "{cells},{value}\n"
+    list += "{value} "
+  }
+
+  with_tool(() => {
+    write_file("drawn", drawn.text)
+    write_file("filled", filled)
+    write_file("list", list)
+    expect run_command("book drawn {flags(route)}") == CommandResult {
+      exit_code: if faults == "" { 0 } else { 1 },
+      stdout: blank,
+      stderr: faults,
+    }
+
+    result = run_command("compare drawn filled {flags(route)}")
+    expect result.stdout.lines().map(line => line.split(',').list()[..7].join(",") + "\n").join("")
+      == filled
+    expect result.stderr.starts_with(faults)
+    expect not result.stderr[faults.size..].contains("variety")
+    expect run_command("compare drawn list {flags(route)}") == result
+
+    // A grid has a title and headings above its rows, and each row starts with its number.
+    numbers = run_command("book drawn {flags(route)} --format grid").stdout
+    values = run_command("compare drawn list {flags(route)} --format grid").stdout
+    for index, plot in walked {
+      (row, column) = (plot.at.row, plot.at.column)
+      star = if drawn.field.checks.has(plot.variety) { "*" } else { "" }
+      expect numbers.lines()[row + 1].words().list()[column] == "{index + 1}{star}"
+      expect values.lines()[row + 1].words().list()[column] == "{10 * row + column}{star}"
     }
   })
 }

@@ -1,4 +1,5 @@
 import ./field_map
+import ./on_foot { walk_on_foot }
 
 fn varieties_walked(map: Str, start: Corner, along: Along) -> Text {
   plots = plots_in_order(field_map.parse(map), Route { start, along })
@@ -25,30 +26,6 @@ test "crossing a path isn't a turn" {
 
 test "a corner with no plot still sets the direction" {
   expect varieties_walked(". . 1\n2 3 4\n5 . .", :top_left, :rows) == "1 4 3 2 5"
-}
-
-// Steps through the grid cell by cell, as a person would.
-fn walk_on_foot(grid: [[u8?; 4]], start: Corner, along: Along) -> List<Plot> {
-  var rows = List.filled_by(grid.size, index => index + 1), columns: List<Int> = [1, 2, 3, 4]
-  if start is :bottom_left | :bottom_right { rows.reverse() }
-  if start is :top_right | :bottom_right { columns.reverse() }
-
-  lanes = if along is :rows { rows } else { columns }
-  var steps = copy if along is :rows { columns } else { rows }
-  var visited = List<Plot>()
-  for lane in lanes {
-    visited_before = visited.size
-    for step in steps {
-      (row, column) = if along is :rows { (lane, step) } else { (step, lane) }
-      if grid[row - 1][column - 1] is some(variety) {
-        visited.push(Plot { at: Position { row, column }, variety })
-      }
-    }
-
-    if visited.size > visited_before { steps.reverse() }
-  }
-
-  visited
 }
 
 test "the walk matches one made on foot" (grid: List<[u8?; 4]>, route: Route) {
