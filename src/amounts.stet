@@ -35,11 +35,7 @@ fn places_needed(amount: Amount) -> Places {
   claim every places: Places { is_exact_to(amount, places) == (places >= result) }
 
   var places: Places = 0
-  while amount.units % last_place(places) != 0 {
-    invariant every fewer: Places { fewer >= places or not is_exact_to(amount, fewer) }
-
-    places += 1
-  }
+  while amount.units % last_place(places) != 0 { places += 1 }
 
   prove every more: Places { more < places or is_exact_to(amount, more) } by {
     more_places_lose_nothing(amount, places, more)

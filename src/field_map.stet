@@ -46,8 +46,6 @@ pub fn parse(text: Str) -> Field {
         == text.lines()[..index].any(done => declares_check(unicode.trim(done), variety))
     }
 
-    invariant reader.lists_its_repeats()
-
     reader.line = index + 1
     reader.read_line(unicode.trim(line))
   }

@@ -7,6 +7,12 @@ pub type Wanted = Int where it >= 1
 // A check plot that has been measured. Its number is its turn in the walk.
 pub data Check { number: Int, at: Position, value: Measurement }
 
+pub spec fn is_in_walking_order(checks: [Check]) -> Bool {
+  every j in 0..checks.size {
+    every i in 0..j { checks[i].number < checks[j].number }
+  }
+}
+
 spec fn exact_square_distance(a: Position, b: Position) -> Int {
   (a.row - b.row) * (a.row - b.row) + (a.column - b.column) * (a.column - b.column)
 }
@@ -23,6 +29,7 @@ pub spec fn is_among_nearest(check: Check, checks: [Check], at: Position, wanted
 
 pub fn checks_near(at: Position, checks: [Check], wanted: Wanted) -> List<Check> {
   claim result == checks.filter(check => is_among_nearest(check, checks, at, wanted))
+  claim if is_in_walking_order(checks) { is_in_walking_order(result) }
 
   reach = reach_of(at, checks, wanted) else return []
   checks.filter(check => check.at != at and square_distance(check.at, at) <= reach)

@@ -1,7 +1,7 @@
 // Compares each plot's measurement with the mean of its nearest checks.
 import ./amounts { Amount, Places }
 import ./field { Field }
-import ./nearest { Check, Wanted }
+import ./nearest { Check, Wanted, is_in_walking_order }
 import ./readings { Reading }
 
 // `check_mean` is none if there are no checks to use, and `difference` also if the plot was lost.
@@ -80,12 +80,6 @@ spec fn is_check_for(field: Field, check: Check, reading: Reading) -> Bool {
   field.checks.has(reading.plot.variety)
     and check.at == reading.plot.at
     and reading.value == check.value
-}
-
-spec fn is_in_walking_order(checks: [Check]) -> Bool {
-  every j in 0..checks.size {
-    every i in 0..j { checks[i].number < checks[j].number }
-  }
 }
 
 fn compare_plot(reading: Reading, take checks: List<Check>, places: Places) -> Comparison {

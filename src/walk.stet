@@ -87,17 +87,13 @@ pub fn plots_in_order(field: Field, route: Route) -> List<Plot> {
   }
 
   prove is_rising(lanes)
-  prove every plot in plots { lanes.has(lane_of(route, plot.at)) }
   walk = plots.sorted_by(plot => {
     (lane, place) = route.locate(plot.at)
     (lane, if turns_before(lane, lanes) % 2 == 0 { place } else { -place })
   })
 
+  // The walker has turned once for each planted lane before this one.
   prove are_lanes_of(route, walk, lanes)
-  prove every plot in walk {
-    lanes.get(turns_before(lane_of(route, plot.at), lanes)) == lane_of(route, plot.at)
-  }
-
   prove every i, plot in walk {
     is_returning(route, walk, i) == (turns_before(lane_of(route, plot.at), lanes) % 2 == 1)
   } by {

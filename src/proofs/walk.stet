@@ -32,14 +32,12 @@ proof fn odd_lanes_return(route: Route, walk: [Plot], lanes: [Int], index: Int, 
   require lanes[turns] == lane_of(route, walk[index].at)
   claim is_returning(route, walk, index) == (turns % 2 == 1)
 
-  if index == 0 {
-    prove lanes[0] >= lane_of(route, walk[0].at)
-  } else if is_same_lane(route, walk[index - 1].at, walk[index].at) {
+  if index == 0 { return }
+  if is_same_lane(route, walk[index - 1].at, walk[index].at) {
     odd_lanes_return(route, walk, lanes, index - 1, turns)
   } else {
-    prove lane_of(route, walk[index - 1].at) < lanes[turns]
-    prove turns > 0
-    prove lanes[turns - 1] == lane_of(route, walk[index - 1].at)
+    // No planted lane is skipped, so the walker came from the one just before.
+    prove turns > 0 and lanes[turns - 1] == lane_of(route, walk[index - 1].at)
     odd_lanes_return(route, walk, lanes, index - 1, turns - 1)
   }
 }
