@@ -32,7 +32,8 @@ SPEC.md is a brief, so these are guesses that a breeder should look at.
 - A plot outside all brackets is walked and compared, but is in no repeat.
 - A map with no plots is refused.
 - A measurement has at most 9 digits on each side of its decimal point, so that sums are exact. A
-  longer one is refused and not rounded, and so is a decimal comma.
+  longer one is refused and not rounded, and so is a decimal comma. Zeros that only pad it don't
+  count, and it may have an exponent, as in 1.5e3.
 - An empty measurement cell in a book is refused, since it may have been overlooked. The book may be
   saved with commas, semicolons or tabs, and extra columns are ignored.
 - Means and differences have one more decimal place than the finest measurement needs, up to 9. A

@@ -54,18 +54,35 @@ Give one for each plot, in walking order, with `NA` for a plot that was lost. Th
 tie for last place. A check is compared with the checks around it, and never with itself.
 
 ## What's proved, and what's tested
-Proved, for every field once its map has been read:
+These are proved for every input, apart from what follows "Only tested".
 
-- The walk has every planted plot exactly once, with its own position and variety, and no path. It
-  takes the rows (or columns) in order, away from the chosen corner.
-- A list of measurements is refused if its count differs from the plots'. Otherwise each goes to the
-  plot with the same turn in the walk.
-- Every variety that's missing from a repeat or doubled in it is found, unless it's a declared
-  check, and no other is.
-- Each plot is compared with exactly its nearest measured checks. Their mean is right to within
-  rounding, and the difference is the measurement less that mean.
+- **The map.** If a map is accepted, each number in its rows is a plot at its own row and column,
+  no plot or gap is lost or made up, and the checks are just those declared. Only tested: splitting
+  a line into words, spotting the `checks:` label, which repeat the brackets put a plot in, and
+  which maps are accepted.
+- **The walk.** It has every planted plot exactly once, with its own position and variety, and no
+  path. It takes the rows (or columns) in order from the chosen corner, sets out away from that
+  corner, and turns back after each planted one. Nothing about its order is left to tests.
+- **The measurements.** A list is accepted if, and only if, it has just one number or NA for each
+  plot, and each goes to the plot with the same turn in the walk. A filled-in book is accepted if,
+  and only if, its rows have the walk's positions and varieties in order, each with a number or NA,
+  which goes to that row's plot. Only tested: telling a book from a list, and splitting its CSV into
+  rows and headed columns, with blank rows left out.
+- **The repeats.** Every variety that's missing from a repeat or doubled in it is found, unless it's
+  a declared check, and no other is. Each is listed once, with just its own plots in that repeat.
+  Only tested: the order and wording of the reports.
+- **The differences.** Each plot is compared with exactly its nearest measured checks, each counted
+  once, and never with itself. Their mean is rounded to one more place than the finest measurement
+  needs, up to 9, with a half going away from zero. The difference is the measurement less that
+  mean. Only tested: the report of plots that have no check.
+- **The commands.** Both use the walk that `--from` and `--along` ask for, and make a warning for
+  each fault in a repeat. `compare` lays out results only for measurements that were accepted for that
+  walk. Only tested: reading the command line, the files' encoding and line endings, everything
+  that's printed, and the exit codes.
 
-Only tested: reading the files, the direction taken along each row, checking a filled-in book, how
-many decimal places are kept, and what's printed. The walk, the repeats and the differences are
-also compared with slow models on generated fields, and a script runs a field of 40,000 plots.
-Arithmetic is checked for overflow at run time.
+Generated tests cover maps with brackets, names and paths, books whose rows were moved, dropped or
+added, and both commands against slow models, from every corner and along rows and columns. A script
+runs a field of 40,000 plots.
+
+The proofs don't rule out a crash. Overflow, indexes, and that no digit is dropped when a number is
+printed, are checked at run time.
