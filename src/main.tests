@@ -1,5 +1,4 @@
 // These tests run the real main on a simulated machine.
-import arrays
 import server/scenarios { CommandResult, run_command, start_command, write_file }
 import ./field { Field, Plot }
 import ./on_foot { walk_on_foot }
@@ -168,6 +167,17 @@ test "a reader that goes away ends the tool with 141" with scenarios {
 // Variety 0 is the check, and a value of none is a lost plot.
 data Sown { is_check: Bool, value: i8? }
 
+fn varieties_of(row: [Sown?; 4]) -> [u8?; 4] {
+  var varieties: [u8?; 4] = [none; 4]
+  for index, cell in row {
+    if cell is some(sown) {
+      varieties[index] = if sown.is_check { 0 } else { 1 }
+    }
+  }
+
+  varieties
+}
+
 // Works out a plot's check mean, difference and checks slowly, from README.md's words.
 fn expected_comparison(walked: [(Int, Int, Sown)], index: Int, wanted: Int) -> Text {
   (row, column, sown) = walked[index]
@@ -197,7 +207,7 @@ fn flags(route: walk.Route) -> Text {
 
 test "compare matches a slow model" (grid: List<[Sown?; 4]>, route: walk.Route, wanted: FewChecks)
     with scenarios {
-  varieties = grid.map(row => arrays.map(row, cell => cell.map(sown => u8(Int(not sown.is_check)))))
+  varieties = grid.map(row => varieties_of(row))
   var map = "checks: 0\n"
   for row in varieties {
     for cell in row { map += cell.map(variety => "{variety} ") else ". " }
