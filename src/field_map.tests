@@ -19,6 +19,12 @@ test "comments, blank lines and spacing take up no room" {
   expect plots_of("# 1 2\n\n  007\t8\n\n  # 3 4\n9\u{a0}10  ") == "1,1=7 1,2=8 2,1=9 2,2=10"
 }
 
+test "a word processor's line break ends a row, a comment or the checks" {
+  expect plots_of("1 2\u{2028}3 4") == "1,1=1 1,2=2 2,1=3 2,2=4"
+  expect plots_of("# north\u{2028}1 2\n3 4") == "1,1=1 1,2=2 2,1=3 2,2=4"
+  expect parse("checks: 9\u{b}1 2\n3 9").checks == Set.of([u64(9)])
+}
+
 test "checks can be declared anywhere, on several lines" {
   expect parse("checks: 90, 91\n1 90\nChecks : 92 90").checks == Set.of([u64(90), 91, 92])
   expect parse("1 90").checks.is_empty()
