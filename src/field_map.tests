@@ -1,4 +1,5 @@
 import ./sketches { Sketch }
+import ./typed
 
 // Lists each plot as ROW,COLUMN=VARIETY.
 fn plots_of(map: Str) -> Text {
@@ -103,5 +104,40 @@ test "a map with brackets, names, paths and checks reads back" (sketch: Sketch) 
     expect field.repeats.keys() == drawn.field.repeats.keys()
   } else {
     expect refusal(drawn.text) == "the map has no plots"
+  }
+}
+
+// These are all of the breaks that Unicode says have to start a new line.
+table LineBreak       | text: Str {
+  line_feed           | "\n"
+  carriage_return     | "\r"
+  both                | "\r\n"
+  vertical_tab        | "\u{b}"
+  form_feed           | "\u{c}"
+  next_line           | "\u{85}"
+  line_separator      | "\u{2028}"
+  paragraph_separator | "\u{2029}"
+}
+
+fn parse_file(text: Str) -> Field { parse(typed.decode(text)) }
+
+test "a map reads the same however its lines end" (sketch: Sketch, breaks: [LineBreak; 3]) {
+  if not sketch.has_plot() { return }
+  drawn = sketch.draw()
+  var text = ""
+  for index, line in drawn.text.lines() { text += line + breaks[index % 3].text }
+  expect parse_file(text) == drawn.field
+}
+
+// A tab, or one of Unicode's space separators.
+fn is_sideways_space(char: Char) -> Bool {
+  Int(char) is 0x9 | 0x20 | 0xa0 | 0x1680 | 0x2000..=0x200a | 0x202f | 0x205f | 0x3000
+}
+
+test "white space keeps two plots in one row only if it moves sideways" {
+  for code in 0..=0x10ffff {
+    if Char.of(u32(code)) is some(char) and char.is_space() {
+      expect parse_file("1{char}2").rows.size == if is_sideways_space(char) { 1 } else { 2 }
+    }
   }
 }
