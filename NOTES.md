@@ -31,6 +31,7 @@ SPEC.md is a brief, so these are guesses that a breeder should look at.
   upper and lower case differ, and either every repeat has a name or none has.
 - A plot outside all brackets is walked and compared, but is in no repeat.
 - A map with no plots is refused.
+- Any line break ends a line of the map, including a word processor's soft break or page break.
 - A measurement has at most 9 digits on each side of its decimal point, so that sums are exact. A
   longer one is refused and not rounded, and so is a decimal comma. Zeros that only pad it don't
   count, and it may have an exponent, as in 1.5e3.

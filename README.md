@@ -58,8 +58,8 @@ These are proved for every input, apart from what follows "Only tested".
 
 - **The map.** If a map is accepted, each number in its rows is a plot at its own row and column,
   no plot or gap is lost or made up, and the checks are just those declared. Only tested: splitting
-  a line into words, spotting the `checks:` label, which repeat the brackets put a plot in, and
-  which maps are accepted.
+  the text into lines and words, spotting the `checks:` label, which repeat the brackets put a plot
+  in, and which maps are accepted.
 - **The walk.** It has every planted plot exactly once, with its own position and variety, and no
   path. It takes the rows (or columns) in order from the chosen corner, sets out away from that
   corner, and turns back after each planted one. Nothing about its order is left to tests.

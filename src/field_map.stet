@@ -21,14 +21,14 @@ type Reader {
 pub fn parse(text: Str) -> Field {
   // Each number is a plot in its own row and column, and no plot or gap is lost or made up.
   claim if succeeds {
-    grid_of(result) == text.lines().flat_map(line => rows_on(unicode.trim(line)))
+    grid_of(result) == lines_of(text).flat_map(line => rows_on(unicode.trim(line)))
   }
 
   // The checks are just those that were declared.
   claim if succeeds {
     every variety: Variety {
       result.checks.has(variety)
-        == text.lines().any(line => declares_check(unicode.trim(line), variety))
+        == lines_of(text).any(line => declares_check(unicode.trim(line), variety))
     }
   }
 
@@ -37,13 +37,13 @@ pub fn parse(text: Str) -> Field {
     every row in result.rows { are_listed(row, result.repeats) }
   }
 
+  lines = lines_of(text)
   var reader = Reader {}
-  for index, line in text.lines() {
-    invariant grid_of(reader.field)
-      == text.lines()[..index].flat_map(done => rows_on(unicode.trim(done)))
+  for index, line in lines {
+    invariant grid_of(reader.field) == lines[..index].flat_map(done => rows_on(unicode.trim(done)))
     invariant every variety: Variety {
       reader.field.checks.has(variety)
-        == text.lines()[..index].any(done => declares_check(unicode.trim(done), variety))
+        == lines[..index].any(done => declares_check(unicode.trim(done), variety))
     }
 
     reader.line = index + 1
@@ -56,6 +56,16 @@ pub fn parse(text: Str) -> Field {
 
   if reader.first_row is none { fail Mistake { line: none, message: "the map has no plots" } }
   reader.field
+}
+
+// A word processor shows each of these as a new line. They're white space too, so one that was
+// left in a line would silently join two rows.
+const other_line_breaks: List<Text> = ["\u{b}", "\u{c}", "\u{85}", "\u{2028}", "\u{2029}"]
+
+fn lines_of(text: Str) -> List<Text> {
+  var plain: Text = text
+  for line_break in other_line_breaks { plain = plain.replace(line_break, "\n") }
+  plain.lines().map(line => "{line}")
 }
 
 fn Reader.mistake(self, message: Str) -> Mistake { Mistake { line: @line, message } }

@@ -9,9 +9,9 @@ pub Mistake is Shown {
   }
 }
 
-// Returns the text with LF for every kind of line ending, and without a byte-order mark. A byte
-// that isn't UTF-8 is harmless in a comment, and anywhere else its replacement is refused as a
-// typo.
+// Returns the text with LF for each CR LF or CR, and without a byte-order mark. Other line breaks
+// are left, since a spreadsheet saves them unquoted within a cell. A byte that isn't UTF-8 is
+// harmless in a comment, and anywhere else its replacement is refused as a typo.
 pub fn decode(bytes: [u8]) -> Text {
   bytes.utf8_lossy().trim_prefix("\u{feff}").replace("\r\n", "\n").replace("\r", "\n")
 }
