@@ -50,6 +50,27 @@ test "a book's columns are found by their headings" {
   expect outcome(book.replace("measurement", "yield")) == `no column is headed "measurement"`
 }
 
+// The book with more columns in front, which have these headings and the same cells in every row.
+fn with_extra_columns(headings: Str, cells: Str) -> Text {
+  "{headings}," + book.replace("\n", "\n{cells},")
+}
+
+test "an extra column may have any heading" {
+  headings = each("notes,notes", "Check,Plot", "\"date\nsown\",notes")
+  expect outcome(with_extra_columns(headings, "a,b")) == "7=4.5 8=lost 9=6"
+}
+
+test "commas in a heading don't hide that a book has tabs" {
+  headings = "row\tcolumn\tvariety\tmeasurement\trust, smut, bunt, mildew, scab, blight"
+  expect outcome("{headings}\n1\t1\t7\t1\t0, 1\n1\t3\t8\t2\t0, 1\n1\t4\t9\t3\t0, 1")
+    == "7=1 8=2 9=3"
+}
+
+test "a blank row is passed over, above the headings too" {
+  blank = each(",,,,,,", ",,", " ")
+  expect outcome(each("{blank}\n{book}", "{book}\n{blank}\n")) == "7=4.5 8=lost 9=6"
+}
+
 test "a book with a row too few or too many is refused" {
   expect outcome(book.replace("2,1,3,,8,no,NA\n", "")).starts_with("2 measurements for 3 plots")
   expect outcome("{book}\n4,1,5,,9,no,1").starts_with("4 measurements for 3 plots")
