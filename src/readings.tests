@@ -162,3 +162,62 @@ test "a row that's only partly filled in isn't passed over" {
   expect outcome("{book}\n,,,,,,\n4,1,5,,9,no,1").starts_with("4 measurements for 3 plots")
   expect outcome("{book}\n4,1,5,,9,no,").starts_with("line 5: the measurement is empty")
 }
+
+// What a person might type in an extra column, as its heading or in a row.
+table Remark | text: Str {
+  nothing    | ""
+  notes      | "notes"
+  capitals   | "Notes"
+  number     | "5"
+  variety    | "variety name"
+  commas     | "a,b,c,d,e,f,g,h,i,variety"
+  semicolons | "a;b;c;d;e;f;g;h;i;row"
+  bars       | "a|b|c|d|e|f|g|h|i|j"
+  two_lines  | "date\nsown"
+  soft_break | "wet\u{2028}late"
+  inches     | "6\" tall"
+}
+
+type FewCells = Int where 1 <= it <= 9
+
+// Rows count from the headings, which are row 0.
+data ExtraColumn { at: FewRows, cells: [Remark; 4] }
+data BlankRow { at: FewRows, width: FewCells, has_spaces: Bool }
+
+// Like a spreadsheet, this quotes only the cells that need it.
+fn saved(rows: [List<Text>], separator: Separator) -> Text {
+  var text = ""
+  for row in rows {
+    cells = row.map(cell => {
+      needs_quotes = cell.contains(separator.text) or cell.has('\n') or cell.has('"')
+      if needs_quotes { `"` + cell.replace(`"`, `""`) + `"` } else { "{cell}" }
+    })
+
+    text += cells.join(separator.text) + "\n"
+  }
+
+  text
+}
+
+test "extra columns and blank rows change nothing, wherever they are" (
+  extras: [ExtraColumn?; 3],
+  blanks: [BlankRow?; 2],
+  separator: Separator,
+) {
+  var rows: List<List<Text>> = [
+    ["row", "column", "variety", "measurement"],
+    ["1", "1", "7", "4.5"],
+    ["1", "3", "8", "NA"],
+    ["1", "4", "9", "6"],
+  ]
+
+  for extra in extras.filter_map(extra => extra) {
+    for index, remark in extra.cells { rows[index].insert(extra.at, remark.text) }
+  }
+
+  for blank in blanks.filter_map(blank => blank) {
+    rows.insert(blank.at, List.filled(blank.width, if blank.has_spaces { " " } else { "" }))
+  }
+
+  expect outcome(saved(rows, separator)) == "7=4.5 8=lost 9=6"
+}
