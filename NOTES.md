@@ -35,8 +35,11 @@ SPEC.md is a brief, so these are guesses that a breeder should look at.
 - A measurement has at most 9 digits on each side of its decimal point, so that sums are exact. A
   longer one is refused and not rounded, and so is a decimal comma. Zeros that only pad it don't
   count, and it may have an exponent, as in 1.5e3.
-- An empty measurement cell in a book is refused, since it may have been overlooked. The book may be
-  saved with commas, semicolons or tabs, and extra columns are ignored.
+- An empty measurement cell in a book is refused, since it may have been overlooked.
+- A book may be saved with commas, semicolons, tabs or bars. Its first row that isn't blank has the
+  headings, with `row`, `column`, `variety` and `measurement` once each. Other columns are ignored.
+- A row of a book that has more or fewer cells than the headings is refused, unless it's blank. So
+  is a quotation mark in a cell that isn't quoted.
 - Means and differences have one more decimal place than the finest measurement needs, up to 9. A
   half is rounded away from zero.
 - If there are fewer measured checks than were asked for, all are used. A plot with none has NA for

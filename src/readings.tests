@@ -39,7 +39,7 @@ const book = """
   """
 
 test "a filled-in book is read, however a spreadsheet saved it" {
-  expect outcome(book.replace(",", each(",", ";", "\t"))) == "7=4.5 8=lost 9=6"
+  expect outcome(book.replace(",", each(",", ";", "\t", "|"))) == "7=4.5 8=lost 9=6"
   expect outcome("\n{book}\n,,,,,,\n\n") == "7=4.5 8=lost 9=6"
 }
 
@@ -58,6 +58,17 @@ fn with_extra_columns(headings: Str, cells: Str) -> Text {
 test "an extra column may have any heading" {
   headings = each("notes,notes", "Check,Plot", "\"date\nsown\",notes")
   expect outcome(with_extra_columns(headings, "a,b")) == "7=4.5 8=lost 9=6"
+}
+
+test "a needed heading can't be on two columns" {
+  heading = each("row", "column", "variety", "measurement")
+  expect outcome(with_extra_columns(" {heading.upper_ascii()}", "1"))
+    == "more than one column is headed \"{heading}\""
+}
+
+test "a row has to have a cell for each heading" {
+  text = "\n,,\n" + book.replace("no,NA", each("no", "no,4,5", "no,4,"))
+  expect outcome(text) == "line 5: a row has a different number of cells than the header"
 }
 
 test "commas in a heading don't hide that a book has tabs" {
