@@ -75,10 +75,10 @@ These are proved for every input, apart from what follows "Only tested".
   once, and never with itself. Their mean is rounded to one more place than the finest measurement
   needs, up to 9, with a half going away from zero. The difference is the measurement less that
   mean. Only tested: the report of plots that have no check.
-- **The commands.** Both use the walk that `--from` and `--along` ask for, and make a warning for
-  each fault in a repeat. `compare` lays out results only for measurements that were accepted for that
-  walk. Only tested: reading the command line, the files' encoding and line endings, everything
-  that's printed, and the exit codes.
+- **The commands.** Both read the whole of their files, use the walk that `--from` and `--along` ask
+  for, and make a warning for each fault in a repeat. `compare` lays out results only for
+  measurements that were accepted for that walk. Only tested: reading the command line, the files'
+  encoding and line endings, everything that's printed, and the exit codes.
 
 Generated tests cover maps with brackets, names and paths, books whose rows were moved, dropped or
 added, and both commands against slow models, from every corner and along rows and columns. A script

@@ -58,6 +58,11 @@ spec fn warns_of(warnings: [Text], faults: [repeats.Fault]) -> Bool {
 fn book(map: cli.File, options: BookOptions) -> Output {
   spec route = walk.Route { start: options.start, along: options.along }
 
+  // The map is all that its file holds.
+  claim before field_map.parse(text) {
+    any io.read(from, _) returned bytes { from == map.path() and text == typed.decode(bytes) }
+  }
+
   // What's laid out is the whole walk of the map that was read, by the route that was asked for.
   claim before sheets.book(shown, walked, _) {
     last field_map.parse returned parsed
@@ -80,6 +85,11 @@ fn book(map: cli.File, options: BookOptions) -> Output {
 
 fn compare(map: cli.File, measurements: cli.File, options: CompareOptions) -> Output {
   spec route = walk.Route { start: options.start, along: options.along }
+
+  // The map is all that its file holds.
+  claim before field_map.parse(text) {
+    any io.read(from, _) returned bytes { from == map.path() and text == typed.decode(bytes) }
+  }
 
   // The measurements are all that their file holds.
   claim before readings.parse(text, _) {
