@@ -14,6 +14,21 @@ SPEC.md is a brief, so these are guesses that a breeder should look at.
 - **Should a faulty repeat stop the work?** It doesn't, since the field may really have been sown
   that way. The fault is reported, the output is still written, and the exit code is 1.
 
+Each of these can give a wrong answer with no warning, and a guard would also stop some good input.
+
+- **Should a declared check that's never planted be reported?** It isn't, so one `checks:` line can
+  serve many fields. But if 91 is mistyped there as 19, its plots are left out of every mean.
+- **Is `# 1 2` a comment?** It is, so a row can be commented out. But a row that starts with a ditch
+  drawn as `#` loses its plots. A comment that holds only cells could be reported.
+- **Is an empty cell between two tabs bare ground?** No, it's just spacing. So if a map is pasted
+  from a spreadsheet with as many empty cells in each row, its plots slide left.
+- **Is 1.500 in a book with semicolons one and a half?** It is. But a spreadsheet that uses decimal
+  commas may save 1500 that way. Such a number could be refused in those books.
+- **Should a plain list be accepted?** It is, though with the wrong `--from` or `--along` its values
+  go to the wrong plots. Only a filled-in book shows which walk was taken.
+- **Should plots outside the brackets be reported?** They aren't, since they may be borders. So a
+  repeat whose brackets were forgotten isn't checked.
+
 ## Rules that must always hold
 1. Every planted plot is in the walk exactly once, at its place on the map, and no path or ditch is.
 2. The walk starts at the corner that I chose, and turns back at the end of each planted row.
@@ -25,8 +40,7 @@ SPEC.md is a brief, so these are guesses that a breeder should look at.
 
 ## Other rules
 - A variety is a whole number below 2^64, and 007 is the same variety as 7.
-- Checks may be declared anywhere in the map, on several lines, with or without commas. One that's
-  declared but never planted isn't reported.
+- Checks may be declared anywhere in the map, on several lines, with or without commas.
 - Brackets can't nest. Unnamed repeats are numbered from 1. Names are ASCII letters and digits,
   upper and lower case differ, and either every repeat has a name or none has.
 - A plot outside all brackets is walked and compared, but is in no repeat.

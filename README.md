@@ -16,7 +16,8 @@ Build it with `stet build -o out/fieldbook`, and then:
 | `--format F` | `csv` (the default), `table` to read or print, or `grid` for the shape of the field. |
 
 It exits with 0 if all is well, 1 if it wrote its output but reported something on standard error,
-2 if it refused the input and wrote nothing, and 3 if the output couldn't be written.
+2 if it refused the input and wrote nothing, and 3 if the output couldn't be written. A closed pipe,
+as with `| head`, ends it with 141.
 
 ## The map
 
@@ -68,9 +69,9 @@ These are proved for every input, apart from what follows "Only tested".
   and only if, its rows have the walk's positions and varieties in order, each with a number or NA,
   which goes to that row's plot. Only tested: telling a book from a list, and splitting its CSV into
   rows and headed columns, with blank rows left out.
-- **The repeats.** Every variety that's missing from a repeat or doubled in it is found, unless it's
-  a declared check, and no other is. Each is listed once, with just its own plots in that repeat.
-  Only tested: the order and wording of the reports.
+- **The repeats.** Every variety on the map that's missing from a repeat or doubled in it is found,
+  unless it's a declared check, and no other is. Each is listed once, with just its own plots in
+  that repeat. Only tested: the order and wording of the reports.
 - **The differences.** Each plot is compared with exactly its nearest measured checks, each counted
   once, and never with itself. Their mean is rounded to one more place than the finest measurement
   needs, up to 9, with a half going away from zero. The difference is the measurement less that
@@ -80,9 +81,9 @@ These are proved for every input, apart from what follows "Only tested".
   measurements that were accepted for that walk. Only tested: reading the command line, the files'
   encoding and line endings, everything that's printed, and the exit codes.
 
-Generated tests cover maps with brackets, names and paths, books whose rows were moved, dropped or
-added, and both commands against slow models, from every corner and along rows and columns. A script
-runs a field of 40,000 plots.
+Generated tests cover maps with brackets, names, paths and any kind of line break, books whose rows
+were moved, dropped or added, books with extra columns and blank rows, and both commands against
+slow models, from every corner and along rows and columns. A script runs a field of 40,000 plots.
 
 The proofs don't rule out a crash. Overflow, indexes, and that no digit is dropped when a number is
 printed, are checked at run time.
