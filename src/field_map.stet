@@ -40,6 +40,7 @@ pub fn parse(text: Str) -> Field {
   lines = lines_of(text)
   var reader = Reader {}
   for index, line in lines {
+    // The field so far has just the rows and the checks of the lines that have been read.
     invariant grid_of(reader.field) == lines[..index].flat_map(done => rows_on(unicode.trim(done)))
     invariant every variety: Variety {
       reader.field.checks.has(variety)
