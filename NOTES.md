@@ -1,19 +1,6 @@
 # Notes
 
 ## Open questions
-SPEC.md is a brief, so these are guesses that a breeder should look at.
-
-- **How many checks are "nearest"?** Three unless `--nearest` says otherwise, and all that tie with
-  the last of them. Their plain mean is used, whichever check varieties they are, and they may lie
-  across a path or in another repeat.
-- **What shape is a plot?** Distance is a straight line on the map, where every cell is a square and
-  a path is one cell wide. Long, narrow plots would need their size on the map.
-- **Which varieties should a repeat hold?** All that are anywhere on the map, even outside the
-  brackets. So a variety that was left out of the whole map can't be noticed, and a border or filler
-  variety is reported as missing.
-- **Should a faulty repeat stop the work?** It doesn't, since the field may really have been sown
-  that way. The fault is reported, the output is still written, and the exit code is 1.
-
 Each of these can give a wrong answer with no warning, and a guard would also stop some good input.
 
 - **Should a declared check that's never planted be reported?** It isn't, so one `checks:` line can
@@ -22,10 +9,6 @@ Each of these can give a wrong answer with no warning, and a guard would also st
   drawn as `#` loses its plots. A comment that holds only cells could be reported.
 - **Is an empty cell between two tabs bare ground?** No, it's just spacing. So if a map is pasted
   from a spreadsheet with as many empty cells in each row, its plots slide left.
-- **Is 1.500 in a book with semicolons one and a half?** It is. But a spreadsheet that uses decimal
-  commas may save 1500 that way. Such a number could be refused in those books.
-- **Should a plain list be accepted?** It is, though with the wrong `--from` or `--along` its values
-  go to the wrong plots. Only a filled-in book shows which walk was taken.
 - **Should plots outside the brackets be reported?** They aren't, since they may be borders. So a
   repeat whose brackets were forgotten isn't checked.
 

@@ -35,8 +35,11 @@ as with `| head`, ends it with 141.
 - Every row with a plot needs the same number of cells, so mark bare ground with a dot.
 - Rows and columns count from 1 at the top left. Paths count, but blank lines, the `checks:` line
   and lines that start with `#` don't.
-- A repeat runs from `[` to `]` in reading order. A variety that's missing from a repeat or doubled
-  in it is reported, unless it's listed after `checks:`.
+- A repeat runs from `[` to `]` in reading order. It should hold every variety on the map that isn't
+  listed after `checks:`, and one that's missing from it or doubled in it is reported. So a border or
+  filler variety is reported as missing, and one that was left off the whole map can't be noticed.
+- A faulty repeat doesn't stop the work, since the field may really have been sown that way. The
+  output is still written, and the exit code is 1.
 - For repeats that lie side by side, name the brackets. Those with the same name are one repeat:
 
       [A: 1 2] | [B: 4 1]
@@ -47,12 +50,19 @@ Give one for each plot, in walking order, with `NA` for a plot that was lost. Th
 
 - the book's CSV with its `measurement` column filled in. Each row's position and variety are
   checked against the walk, so a wrong corner or a sorted sheet is refused.
-- a plain list of numbers, separated by spaces or lines. Only their count can be checked, so take
-  care to give the same `--from` and `--along` as for the book.
+- a plain list of numbers, separated by spaces or lines. It's accepted on its count alone, so give
+  the same `--from` and `--along` as for the book, or its values will go to the wrong plots.
+
+A point in a measurement is always a decimal point, so save a sheet without thousands separators.
+1.500 is one and a half, even in a book with semicolons.
 
 `difference` is the plot's measurement less `check_mean`, which is the mean of the plots listed in
-`check_plots`. Those are the nearest measured checks in a straight line on the map, with any that
-tie for last place. A check is compared with the checks around it, and never with itself.
+`check_plots`. Those are the nearest measured checks, three unless `--nearest` says otherwise, with
+any that tie for last place. They may be of any check variety, across a path or in another repeat.
+A check is compared with the checks around it, and never with itself.
+
+Distance is a straight line on the map, where every cell is a square and a path is one cell wide.
+No allowance is made for long, narrow plots.
 
 ## What's proved, and what's tested
 These are proved for every input, apart from what follows "Only tested".
