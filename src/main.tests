@@ -21,6 +21,16 @@ fn refused(message: Str) -> CommandResult {
   CommandResult { exit_code: 2, stderr: "fieldbook: {message}\n" }
 }
 
+fn warned(warnings: [Str], lines: Str) -> CommandResult {
+  stderr = warnings.map(warning => "fieldbook: {warning}\n").join("")
+  CommandResult { ..printed(lines), exit_code: 1, stderr }
+}
+
+fn book_of(map: Str) -> CommandResult {
+  write_file("field.map", map)
+  run_command("book field.map --from top-left")
+}
+
 test "the book lists the plots in walking order" with scenarios {
   with_tool(() => {
     expect run_command("book map --from bottom-left") == printed("""
@@ -49,6 +59,38 @@ test "a faulty repeat is reported, and the book is still written" with scenarios
       "fieldbook: variety 1 is in repeat 2 more than once: row 2 column 1, row 2 column 2",
       "fieldbook: variety 2 is missing from repeat 2",
     ]
+  })
+}
+
+test "a row that starts with a ditch drawn as # is reported" with scenarios {
+  with_tool(() => {
+    warning = "line 3 starts with #, so its plots were left out"
+    expect book_of("checks: 9\n1 2 9\n# 3 4\n5 6 9\n") == warned([warning], """
+      plot,row,column,repeat,variety,check,measurement
+      1,1,1,,1,no,
+      2,1,2,,2,no,
+      3,1,3,,9,yes,
+      4,2,3,,9,yes,
+      5,2,2,,6,no,
+      6,2,1,,5,no,
+      """)
+  })
+}
+
+test "a row that's a comment is reported before the faults in the repeats" with scenarios {
+  with_tool(() => {
+    warnings = [
+      "line 2 starts with #, so its plots were left out",
+      "variety 1 is in repeat B more than once: row 2 column 1, row 2 column 2",
+      "variety 2 is missing from repeat B",
+    ]
+    expect book_of("[A: 1 2] .\n## [A: 3 4]\n[B: 1 1] .\n") == warned(warnings, """
+      plot,row,column,repeat,variety,check,measurement
+      1,1,1,A,1,no,
+      2,1,2,A,2,no,
+      3,2,2,B,1,no,
+      4,2,1,B,1,no,
+      """)
   })
 }
 
