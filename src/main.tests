@@ -2,7 +2,7 @@
 import server/scenarios { CommandResult, run_command, start_command, write_file }
 import ./field { Field, Plot }
 import ./on_foot { walk_on_foot }
-import ./sketches { Sketch }
+import ./sketches { Drawn, Sketch }
 
 const small_map = """
   checks: 90
@@ -298,6 +298,15 @@ fn expected_walk(field: Field, route: walk.Route) -> List<Plot> {
     .map(plot => Plot { ..plot, repeat: repeat_at.get((plot.at.row, plot.at.column)) })
 }
 
+fn expected_slips(drawn: Drawn) -> Text {
+  var report = ""
+  for line in drawn.commented_rows {
+    report += "fieldbook: line {line} starts with #, so its plots were left out\n"
+  }
+
+  report
+}
+
 fn expected_faults(field: Field, walked: [Plot]) -> Text {
   plots = walked.sorted_by(plot => (plot.at.row, plot.at.column))
   var report = ""
@@ -319,14 +328,14 @@ fn expected_faults(field: Field, walked: [Plot]) -> Text {
   report
 }
 
-test "a book is written, filled in and mapped back, with its faults reported" (
+test "a book is written, filled in and mapped back, with its slips and faults reported" (
   sketch: Sketch,
   route: walk.Route,
 ) with scenarios {
   if not sketch.has_plot() { return }
   drawn = sketch.draw()
   walked = expected_walk(drawn.field, route)
-  faults = expected_faults(drawn.field, walked)
+  reports = expected_slips(drawn) + expected_faults(drawn.field, walked)
 
   // Each measurement spells out where it was taken.
   headings = "plot,row,column,repeat,variety,check,measurement"
@@ -346,16 +355,16 @@ test "a book is written, filled in and mapped back, with its faults reported" (
     write_file("filled", filled)
     write_file("list", list)
     expect run_command("book drawn {flags(route)}") == CommandResult {
-      exit_code: if faults == "" { 0 } else { 1 },
+      exit_code: if reports == "" { 0 } else { 1 },
       stdout: blank,
-      stderr: faults,
+      stderr: reports,
     }
 
     result = run_command("compare drawn filled {flags(route)}")
     expect result.stdout.lines().map(line => line.split(',').list()[..7].join(",") + "\n").join("")
       == filled
-    expect result.stderr.starts_with(faults)
-    expect not result.stderr[faults.size..].contains("variety")
+    expect result.stderr.starts_with(reports)
+    expect result.stderr[reports.size..].lines().all(line => line.contains("no measured check"))
     expect run_command("compare drawn list {flags(route)}") == result
 
     // A grid has a title and headings above its rows, and each row starts with its number.

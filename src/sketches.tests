@@ -14,19 +14,41 @@ const marks: List<Text> = [".", "|", "-", "=", "+", "~", "-+-"]
 pub type Boundary = stay | open(Name) | close
 pub data Spot { before: Boundary, variety: FewVarieties?, mark: Mark }
 
+// What a comment is made of. `fits_a_row` says whether a row could hold it, with a dot for each #.
+pub table Phrase  | text: Str              | fits_a_row: Bool | has_plot: Bool {
+  number          | "007"                  | true             | true
+  repeat          | "[b2:3]"               | true             | true
+  unclosed_repeat | "[A: 1 2"              | true             | true
+  ditch           | "#"                    | true             | false
+  path            | "-#~"                  | true             | false
+  opening         | "["                    | true             | false
+  named_opening   | "[ 4:"                 | true             | false
+  closing         | "]"                    | true             | false
+  prose           | "Spring"               | false            | false
+  label           | ". A:"                 | false            | false
+  bad_name        | "[A#:"                 | false            | false
+  numbered        | "#3"                   | false            | false
+  too_large       | "18446744073709551616" | false            | false
+}
+
 // What may come between two rows.
 pub type Aside =
   | path(Mark, PathWords)
   | brackets(Boundary)
   | checks(FewVarieties, FewVarieties)
-  | comment
+  | comment([Phrase?; 3])
   | blank
 
 pub data Row { above: [Aside?; 2], spots: [Spot; 4], after: Boundary }
 pub type Rows = List<Row> where it.size <= 8
 pub data Sketch { rows: Rows, has_names: Bool, is_tight: Bool }
 
-pub data Drawn { text: Text = "", field: Field = Field {}, open_repeat: RepeatName? = none }
+pub data Drawn {
+  text: Text = "",
+  field: Field = Field {},
+  open_repeat: RepeatName? = none,
+  commented_rows: List<Int> = [],  // The lines of the comments that could have been rows of plots.
+}
 
 pub fn Sketch.draw(self) -> Drawn {
   var drawn = Drawn {}
@@ -77,12 +99,25 @@ fn Drawn.add_aside(edit self, aside: Aside, style: Sketch) {
       @text += if style.is_tight { "checks:{first},{second}" } else { "Checks : {first} {second}" }
       @field.checks.extend([u64(first), u64(second)])
     }
-    :comment => @text += " # [A: 1 2"
+    :comment(phrases) => @add_comment(phrases.filter_map(phrase => phrase), style)
     :blank => {}
   }
 
   @text += "\n"
 }
+
+fn Drawn.add_comment(edit self, phrases: [Phrase], style: Sketch) {
+  @text += if style.is_tight { "##" } else { " #" }
+  for phrase in phrases {
+    @text += if style.is_tight { " {phrase.text}" } else { "\t\t{phrase.text}" }
+  }
+
+  if phrases.all(phrase => phrase.fits_a_row) and phrases.any(phrase => phrase.has_plot) {
+    @commented_rows.push(@line_number())
+  }
+}
+
+fn Drawn.line_number(self) -> Int { @text.count("\n") + 1 }
 
 fn Drawn.cross(edit self, boundary: Boundary, style: Sketch) {
   if boundary is :stay { return }
