@@ -5,8 +5,8 @@ Each of these can give a wrong answer with no warning, and a guard would also st
 
 - **Should a declared check that's never planted be reported?** It isn't, so one `checks:` line can
   serve many fields. But if 91 is mistyped there as 19, its plots are left out of every mean.
-- **Is `# 1 2` a comment?** It is, so a row can be commented out. But a row that starts with a ditch
-  drawn as `#` loses its plots. A comment that holds only cells could be reported.
+- **Should `#3 4` be reported?** It isn't, since with a dot for the `#` it starts with `.3`, which is
+  no cell. So a row whose `#` touches its first plot is still left out silently.
 - **Is an empty cell between two tabs bare ground?** No, it's just spacing. So if a map is pasted
   from a spreadsheet with as many empty cells in each row, its plots slide left.
 - **Should plots outside the brackets be reported?** They aren't, since they may be borders. So a
@@ -20,6 +20,8 @@ Each of these can give a wrong answer with no warning, and a guard would also st
 5. I'm told of every variety that's missing from a repeat or doubled in one, and never of a declared
    check.
 6. A plot's difference is from its nearest measured checks, and never from itself.
+7. I'm told of each slip that README.md lists, and a map with none of them gets no report of one.
+8. A report never changes the book or the results, and never hides another report.
 
 ## Other rules
 - A variety is a whole number below 2^64, and 007 is the same variety as 7.

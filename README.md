@@ -45,6 +45,14 @@ as with `| head`, ends it with 141.
       [A: 1 2] | [B: 4 1]
       [A: 3 4] | [B: 2 3]
 
+### Slips that are reported
+Both commands report these on standard error, in this order and before any faults in the repeats.
+A report changes nothing on standard output, and the exit code is 1.
+
+- **A row that starts with `#`.** It's a comment, so its plots are left out. Each comment is reported
+  that would hold a plot, and nothing but cells and brackets, if every `#` in it were a dot. So
+  `# 3 4` and `# 2027` are reported, but not `# Spring 2027`, `#####` or `#3 4`.
+
 ## The measurements
 Give one for each plot, in walking order, with `NA` for a plot that was lost. The file is either:
 

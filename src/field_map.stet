@@ -5,6 +5,9 @@ import unicode
 import ./field { Cell, Field, RepeatName, Variety, has_plot }
 import ./typed { Mistake }
 
+// The field that a map draws, and the lines that may not have been read as they were meant.
+pub data FieldMap { field: Field, commented_rows: List<Int> }
+
 // The first row that has a plot, whose width the others have to match.
 data FirstRow { line: Int, width: Int }
 
@@ -16,25 +19,26 @@ type Reader {
   first_row: FirstRow? = none,
   open_bracket: Bracket? = none,
   has_named_repeats: Bool = false,
+  commented_rows: List<Int> = [],
 }
 
-pub fn parse(text: Str) -> Field {
+pub fn parse(text: Str) -> FieldMap {
   // Each number is a plot in its own row and column, and no plot or gap is lost or made up.
   claim if succeeds {
-    grid_of(result) == lines_of(text).flat_map(line => rows_on(unicode.trim(line)))
+    grid_of(result.field) == lines_of(text).flat_map(line => rows_on(unicode.trim(line)))
   }
 
   // The checks are just those that were declared.
   claim if succeeds {
     every variety: Variety {
-      result.checks.has(variety)
+      result.field.checks.has(variety)
         == lines_of(text).any(line => declares_check(unicode.trim(line), variety))
     }
   }
 
   // No plot is in a repeat that would go unchecked.
   claim if succeeds {
-    every row in result.rows { are_listed(row, result.repeats) }
+    every row in result.field.rows { are_listed(row, result.field.repeats) }
   }
 
   lines = lines_of(text)
@@ -56,7 +60,7 @@ pub fn parse(text: Str) -> Field {
   }
 
   if reader.first_row is none { fail Mistake { line: none, message: "the map has no plots" } }
-  reader.field
+  FieldMap { field: reader.field, commented_rows: reader.commented_rows }
 }
 
 // A word processor shows each of these as a new line. They're white space too, so one that was
@@ -84,9 +88,27 @@ fn Reader.read_line(edit self, line: Str) {
 
   // Only a whole line can be a comment, so that a ditch drawn with # can't hide the plots beyond
   // it.
-  if line.starts_with("#") { return }
+  if line.starts_with("#") {
+    if could_be_row(line) { @commented_rows.push(@line) }
+    return
+  }
 
   if after_checks_label(line) is some(numbers) { @read_checks(numbers) } else { @read_row(line) }
+}
+
+// Whether a comment would hold a plot, and nothing but cells and brackets, if each # were a dot.
+// Its brackets needn't pair up, since their partners may be on other lines.
+fn could_be_row(comment: Str) -> Bool {
+  spaced = space_out_brackets(comment.replace("#", "."))
+  words = unicode.words(spaced)
+  for index, word in words {
+    is_name =
+      words.get(index - 1) == "[" and word.strip_suffix(":") is some(name) and is_repeat_name(name)
+    is_cell = is_gap(word) or parse_variety(word) is not none
+    if not (is_cell or is_name or word is "[" | "]") { return false }
+  }
+
+  words.any(word => parse_variety(word) is not none)
 }
 
 fn after_checks_label(line: Str) -> Str? {
@@ -164,7 +186,7 @@ fn Reader.read_cell(self, word: Str) -> Cell {
 
   claim if succeeds and result is :planted(_, repeat) { repeat == @open_bracket?.repeat }
 
-  if word.bytes.all(byte => byte is '.' | '|' | '-' | '=' | '+' | '~') { return :gap(word) }
+  if is_gap(word) { return :gap(word) }
   variety = parse_variety(word)
     else fail @mistake("\"{word}\" isn't a variety number, or a path drawn with . | - = + or ~")
   :planted(variety, @open_bracket?.repeat)
@@ -202,6 +224,10 @@ fn Reader.check_width(edit self, width: Int) {
       "this row has {cells}, but line {first.line} has {first.width}. Mark bare ground with a dot"
     )
   }
+}
+
+fn is_gap(word: Str) -> Bool {
+  word.bytes.all(byte => byte is '.' | '|' | '-' | '=' | '+' | '~')
 }
 
 fn parse_variety(word: Str) -> Variety? { word.to_u64() }

@@ -3,7 +3,7 @@ import ./typed
 
 // Lists each plot as ROW,COLUMN=VARIETY.
 fn plots_of(map: Str) -> Text {
-  parse(map).plots().map(plot => "{plot.at.row},{plot.at.column}={plot.variety}").join(" ")
+  parse(map).field.plots().map(plot => "{plot.at.row},{plot.at.column}={plot.variety}").join(" ")
 }
 
 fn refusal(map: Str) -> Text {
@@ -23,12 +23,12 @@ test "comments, blank lines and spacing take up no room" {
 test "a word processor's line break ends a row, a comment or the checks" {
   expect plots_of("1 2\u{2028}3 4") == "1,1=1 1,2=2 2,1=3 2,2=4"
   expect plots_of("# north\u{2028}1 2\n3 4") == "1,1=1 1,2=2 2,1=3 2,2=4"
-  expect parse("checks: 9\u{b}1 2\n3 9").checks == Set.of([u64(9)])
+  expect parse("checks: 9\u{b}1 2\n3 9").field.checks == Set.of([u64(9)])
 }
 
 test "checks can be declared anywhere, on several lines" {
-  expect parse("checks: 90, 91\n1 90\nChecks : 92 90").checks == Set.of([u64(90), 91, 92])
-  expect parse("1 90").checks.is_empty()
+  expect parse("checks: 90, 91\n1 90\nChecks : 92 90").field.checks == Set.of([u64(90), 91, 92])
+  expect parse("1 90").field.checks.is_empty()
   expect refusal("checks: Marquis\n1") == `line 1: the check "Marquis" isn't a variety number`
 }
 
@@ -51,7 +51,7 @@ test "a map needs a plot" {
 
 // Lists each plot's repeat, in reading order.
 fn repeats_of(map: Str) -> Text {
-  parse(map).plots().map(plot => plot.repeat else "-").join(" ")
+  parse(map).field.plots().map(plot => plot.repeat else "-").join(" ")
 }
 
 test "a bracket runs in reading order, over any number of lines" {
@@ -65,7 +65,7 @@ test "brackets take up no room" {
 test "named brackets make repeats that lie side by side" {
   map = "[A: 1 2] | [II:3 4]\n[ A: 3 4] | [II: 1 2]"
   expect repeats_of(map) == "A A II II A A II II"
-  expect parse(map).repeats.keys() == ["A", "II"]
+  expect parse(map).field.repeats.keys() == ["A", "II"]
 }
 
 test "brackets have to pair up" {
@@ -99,9 +99,9 @@ test "a drawn grid reads back" (grid: List<[u8?; 3]>) {
 test "a map with brackets, names, paths and checks reads back" (sketch: Sketch) {
   drawn = sketch.draw()
   if sketch.has_plot() {
-    field = parse(drawn.text)
-    expect field == drawn.field
-    expect field.repeats.keys() == drawn.field.repeats.keys()
+    map = parse(drawn.text)
+    expect map == FieldMap { field: drawn.field, commented_rows: drawn.commented_rows }
+    expect map.field.repeats.keys() == drawn.field.repeats.keys()
   } else {
     expect refusal(drawn.text) == "the map has no plots"
   }
@@ -119,7 +119,7 @@ table LineBreak       | text: Str {
   paragraph_separator | "\u{2029}"
 }
 
-fn parse_file(text: Str) -> Field { parse(typed.decode(text)) }
+fn parse_file(text: Str) -> Field { parse(typed.decode(text)).field }
 
 test "a map reads the same however its lines end" (sketch: Sketch, breaks: [LineBreak; 3]) {
   if not sketch.has_plot() { return }

@@ -2,12 +2,13 @@
 import cli
 import io
 import system
-import ./field_map
+import ./field_map { FieldMap }
 import ./nearest
 import ./readings
 import ./repeats
 import ./results
 import ./sheets
+import ./slips
 import ./typed
 import ./walk
 
@@ -51,8 +52,17 @@ fn read_typed<T: Owned>(file: cli.File, parse: fn(Str) -> T fails typed.Mistake)
 
 data Output { sheet: Text, warnings: List<Text> }
 
-spec fn warns_of(warnings: [Text], faults: [repeats.Fault]) -> Bool {
-  every i, fault in faults { warnings.get(i) == "{fault}" }
+spec fn warns_of(warnings: [Text], map: FieldMap) -> Bool {
+  found = slips.find_slips(map)
+  (every i, slip in found { warnings.get(i) == "{slip}" })
+    and every i, fault in repeats.find_faults(map.field) {
+      warnings.get(found.size + i) == "{fault}"
+    }
+}
+
+fn map_warnings(map: FieldMap) -> List<Text> {
+  slips.find_slips(map).map(slip => "{slip}")
+    + repeats.find_faults(map.field).map(fault => "{fault}")
 }
 
 fn book(map: cli.File, options: BookOptions) -> Output {
@@ -66,21 +76,19 @@ fn book(map: cli.File, options: BookOptions) -> Output {
   // What's laid out is the whole walk of the map that was read, by the route that was asked for.
   claim before sheets.book(shown, walked, _) {
     last field_map.parse returned parsed
-      and identical(parsed, shown)
+      and identical(parsed.field, shown)
       and walked == walk.plots_in_order(shown, route)
   }
 
-  // Each of that map's faults gets a warning.
+  // Each of that map's slips and faults gets a warning.
   claim if succeeds {
-    last field_map.parse returned parsed and warns_of(result.warnings, repeats.find_faults(parsed))
+    last field_map.parse returned parsed and warns_of(result.warnings, parsed)
   }
 
-  field = read_typed(map, field_map.parse)
+  drawn = read_typed(map, field_map.parse)
+  field = drawn.field
   plots = walk.plots_in_order(field, walk.Route { start: options.start, along: options.along })
-  Output {
-    sheet: sheets.book(field, plots, options.format),
-    warnings: repeats.find_faults(field).map(fault => "{fault}"),
-  }
+  Output { sheet: sheets.book(field, plots, options.format), warnings: map_warnings(drawn) }
 }
 
 fn compare(map: cli.File, measurements: cli.File, options: CompareOptions) -> Output {
@@ -101,24 +109,25 @@ fn compare(map: cli.File, measurements: cli.File, options: CompareOptions) -> Ou
   // Results are laid out only for measurements that were accepted for that same walk.
   claim before sheets.comparisons(shown, outcome, _) {
     last field_map.parse returned parsed
-      and identical(parsed, shown)
+      and identical(parsed.field, shown)
       and any readings.parse(_, walked) returned accepted {
         walked == walk.plots_in_order(shown, route)
           and outcome == results.compare(shown, accepted, options.nearest)
       }
   }
 
-  // Each of that map's faults gets a warning.
+  // Each of that map's slips and faults gets a warning.
   claim if succeeds {
-    last field_map.parse returned parsed and warns_of(result.warnings, repeats.find_faults(parsed))
+    last field_map.parse returned parsed and warns_of(result.warnings, parsed)
   }
 
-  field = read_typed(map, field_map.parse)
+  drawn = read_typed(map, field_map.parse)
+  field = drawn.field
   plots = walk.plots_in_order(field, walk.Route { start: options.start, along: options.along })
   taken = read_typed(measurements, text => readings.parse(text, plots))
   compared = results.compare(field, taken, options.nearest)
 
-  var warnings = repeats.find_faults(field).map(fault => "{fault}")
+  var warnings = map_warnings(drawn)
   without_checks = compared.count_without_checks()
   if without_checks > 0 {
     count = without_checks.with_noun("plot has", "plots have")

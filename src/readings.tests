@@ -4,7 +4,10 @@ const three_plots = "7 | 8 9"
 
 // Lists each reading as VARIETY=VALUE, or gives the reason for a refusal.
 fn outcome(text: Str) -> Text {
-  readings = parse(text, field_map.parse(three_plots).plots()) catch mistake { return "{mistake}" }
+  readings = parse(text, field_map.parse(three_plots).field.plots()) catch mistake {
+    return "{mistake}"
+  }
+
   readings
     .map(reading => {
       value = reading.value.map(value => value.text().without_trailing_zeros()) else "lost"
@@ -142,7 +145,7 @@ test "a book is accepted only while its rows are the walk's" (
   values: [Measurement?; 5],
   saving: Saving,
 ) {
-  walk = field_map.parse(similar_plots).plots()
+  walk = field_map.parse(similar_plots).field.plots()
   order = order_after(slips)
   var text = saving.line(["row", "column", "variety", "measurement", "notes"])
   for row, turn in order {

@@ -1,6 +1,8 @@
 import ./field_map
 
-fn faults_of(map: Str) -> List<Text> { find_faults(field_map.parse(map)).map(fault => "{fault}") }
+fn faults_of(map: Str) -> List<Text> {
+  find_faults(field_map.parse(map).field).map(fault => "{fault}")
+}
 
 test "complete repeats have no faults, in any order" {
   expect faults_of("[1 2 3]\n[3 1 2]").is_empty()
@@ -46,6 +48,6 @@ test "the faults match a count by hand" (repeats: List<[FewVarieties; 3]>) {
     }
   }
 
-  faults = find_faults(field_map.parse(map))
+  faults = find_faults(field_map.parse(map).field)
   expect faults.map(fault => (fault.repeat, Int(fault.variety), fault.plots.size)) == expected
 }

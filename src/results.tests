@@ -3,7 +3,7 @@ import ./readings as reading_text
 
 // The measurements are given in reading order.
 fn results_of(map: Str, measurements: Str, wanted: Wanted) -> Results {
-  field = field_map.parse(map)
+  field = field_map.parse(map).field
   compare(field, reading_text.parse(measurements, field.plots()), wanted)
 }
 

@@ -2,7 +2,7 @@ import ./field_map
 import ./on_foot { walk_on_foot }
 
 fn varieties_walked(map: Str, start: Corner, along: Along) -> Text {
-  plots = plots_in_order(field_map.parse(map), Route { start, along })
+  plots = plots_in_order(field_map.parse(map).field, Route { start, along })
   plots.map(plot => "{plot.variety}").join(" ")
 }
 
