@@ -94,6 +94,37 @@ test "a row that's a comment is reported before the faults in the repeats" with 
   })
 }
 
+test "an empty cell that was pasted from a spreadsheet is reported" with scenarios {
+  with_tool(() => {
+    book = """
+      plot,row,column,repeat,variety,check,measurement
+      1,1,1,,1,no,
+      2,1,2,,2,no,
+      3,2,2,,4,no,
+      4,2,1,,3,no,
+      """
+    expect book_of("1\t\t2\n3\t4\t\n")
+      == warned(["line 1 has an empty cell. Mark bare ground with a dot"], book)
+    expect book_of("# Pasted\n1\t2\t\n\t3\t4\n")
+      == warned(["line 3 has an empty cell. Mark bare ground with a dot"], book)
+  })
+}
+
+test "a map with no slips gets no report" with scenarios {
+  with_tool(() => {
+    map = "# Spring 2027\n#####\nchecks:\t\t8 9\n9\t[1\t2]\t\t\n\t~\t\t~\n[2\t1\t8]\n"
+    expect book_of(map) == printed("""
+      plot,row,column,repeat,variety,check,measurement
+      1,1,1,,9,yes,
+      2,1,2,1,1,no,
+      3,1,3,1,2,no,
+      4,3,3,2,8,yes,
+      5,3,2,2,1,no,
+      6,3,1,2,2,no,
+      """)
+  })
+}
+
 test "the corner is never guessed" with scenarios {
   with_tool(() => {
     result = run_command("book map")
