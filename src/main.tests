@@ -335,6 +335,10 @@ fn expected_slips(drawn: Drawn) -> Text {
     report += "fieldbook: line {line} starts with #, so its plots were left out\n"
   }
 
+  if drawn.first_empty_cell is some(line) {
+    report += "fieldbook: line {line} has an empty cell. Mark bare ground with a dot\n"
+  }
+
   report
 }
 
@@ -406,6 +410,54 @@ test "a book is written, filled in and mapped back, with its slips and faults re
       star = if drawn.field.checks.has(plot.variety) { "*" } else { "" }
       expect numbers.lines()[row + 1].words().list()[column] == "{index + 1}{star}"
       expect values.lines()[row + 1].words().list()[column] == "{10 * row + column}{star}"
+    }
+  })
+}
+
+// A spreadsheet's row of three filled cells and an empty one. Each row has as many, so it's
+// accepted.
+data PastedRow { filled: [u8?; 3], empty_at: CellIndex, blank: Blank, is_padded: Bool }
+type CellIndex = Int where 0 <= it <= 3
+
+table Blank      | text: Str {
+  nothing        | ""
+  spaces         | "  "
+  no_break_space | "\u{a0}"
+}
+
+test "a pasted map is reported at the first row that slid, or else no plot has moved" (
+  rows: List<PastedRow>,
+) with scenarios {
+  var map = "", sown = List<[u8?; 4]>(), first_slid: Int? = none
+  for index, row in rows {
+    var cells: List<Text> = row.filled.map(cell => cell.map(variety => "{variety}") else ".")
+    cells.insert(row.empty_at, row.blank.text)
+    map += cells.join(if row.is_padded { " \t " } else { "\t" }) + "\n"
+
+    sown.push([none; 4])
+    for column, cell in cells {
+      sown[index][column] = cell.to_int().map(number => u8(number))
+    }
+
+    has_slid = row.empty_at < 3 and row.filled.any(cell => cell is not none)
+    if has_slid and first_slid is none { first_slid = index + 1 }
+  }
+
+  var book = "plot,row,column,repeat,variety,check,measurement"
+  walked = walk_on_foot(sown, :top_left, :rows)
+  if walked.is_empty() { return }
+  for index, plot in walked {
+    book += "\n{index + 1},{plot.at.row},{plot.at.column},,{plot.variety},no,"
+  }
+
+  with_tool(() => {
+    result = book_of(map)
+    if first_slid is some(line) {
+      expect result.exit_code == 1
+      expect result.stderr
+        == "fieldbook: line {line} has an empty cell. Mark bare ground with a dot\n"
+    } else {
+      expect result == printed(book)
     }
   })
 }

@@ -1,5 +1,5 @@
 // Generated maps that use every part of the format, each with the field that it stands for.
-import ./field { Cell, Field, RepeatName }
+import ./field { Cell, Field, RepeatName, has_plot }
 
 // With so few varieties and names, they often coincide.
 pub type FewVarieties = u8 where it <= 3
@@ -48,6 +48,7 @@ pub data Drawn {
   field: Field = Field {},
   open_repeat: RepeatName? = none,
   commented_rows: List<Int> = [],  // The lines of the comments that could have been rows of plots.
+  first_empty_cell: Int? = none,   // The first line that's a row of plots with an empty cell.
 }
 
 pub fn Sketch.draw(self) -> Drawn {
@@ -84,8 +85,19 @@ fn Drawn.add_row(edit self, row: Row, style: Sketch) {
   }
 
   @cross(row.after, style)
+  line = @text.lines().last() else panic("a row was just drawn")
+  if @first_empty_cell is none and has_plot(cells) and shows_empty_cell(line) {
+    @first_empty_cell = @line_number()
+  }
+
   @text += "\n"
   @field.rows.push(cells)
+}
+
+// A tab comes before the first word, or two tabs with at most spaces between them before the last.
+fn shows_empty_cell(line: Str) -> Bool {
+  squeezed = line.replace(" ", "")
+  squeezed.starts_with("\t") or squeezed.trim_end().contains("\t\t")
 }
 
 fn Drawn.add_aside(edit self, aside: Aside, style: Sketch) {
