@@ -7,8 +7,8 @@ Each of these can give a wrong answer with no warning, and a guard would also st
   serve many fields. But if 91 is mistyped there as 19, its plots are left out of every mean.
 - **Should `#3 4` be reported?** It isn't, since with a dot for the `#` it starts with `.3`, which is
   no cell. So a row whose `#` touches its first plot is still left out silently.
-- **Is an empty cell between two tabs bare ground?** No, it's just spacing. So if a map is pasted
-  from a spreadsheet with as many empty cells in each row, its plots slide left.
+- **Is a spreadsheet's wholly empty row a path?** No, a line of only tabs is blank, and isn't
+  reported. So the rows below it move up.
 - **Should plots outside the brackets be reported?** They aren't, since they may be borders. So a
   repeat whose brackets were forgotten isn't checked.
 
@@ -30,6 +30,7 @@ Each of these can give a wrong answer with no warning, and a guard would also st
   upper and lower case differ, and either every repeat has a name or none has.
 - A plot outside all brackets is walked and compared, but is in no repeat.
 - A map with no plots is refused.
+- In finding an empty cell, a bracket counts as a word, and a no-break space as a space.
 - Any line break ends a line of the map, including a word processor's soft break or page break.
 - A measurement has at most 9 digits on each side of its decimal point, so that sums are exact. A
   longer one is refused and not rounded, and so is a decimal comma. Zeros that only pad it don't

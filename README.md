@@ -52,6 +52,9 @@ A report changes nothing on standard output, and the exit code is 1.
 - **A row that starts with `#`.** It's a comment, so its plots are left out. Each comment is reported
   that would hold a plot, and nothing but cells and brackets, if every `#` in it were a dot. So
   `# 3 4` and `# 2027` are reported, but not `# Spring 2027`, `#####` or `#3 4`.
+- **An empty cell,** as from a spreadsheet. Tabs are mere spacing, so the plots after it slide left.
+  A row with a plot has one if a tab comes before its first word, or two tabs with at most spaces
+  between them come before its last word. Only the first such line is reported.
 
 ## The measurements
 Give one for each plot, in walking order, with `NA` for a plot that was lost. The file is either:

@@ -6,7 +6,7 @@ import ./field { Cell, Field, RepeatName, Variety, has_plot }
 import ./typed { Mistake }
 
 // The field that a map draws, and the lines that may not have been read as they were meant.
-pub data FieldMap { field: Field, commented_rows: List<Int> }
+pub data FieldMap { field: Field, commented_rows: List<Int>, first_empty_cell: Int? }
 
 // The first row that has a plot, whose width the others have to match.
 data FirstRow { line: Int, width: Int }
@@ -20,19 +20,19 @@ type Reader {
   open_bracket: Bracket? = none,
   has_named_repeats: Bool = false,
   commented_rows: List<Int> = [],
+  first_empty_cell: Int? = none,
 }
 
 pub fn parse(text: Str) -> FieldMap {
   // Each number is a plot in its own row and column, and no plot or gap is lost or made up.
   claim if succeeds {
-    grid_of(result.field) == lines_of(text).flat_map(line => rows_on(unicode.trim(line)))
+    grid_of(result.field) == lines_of(text).flat_map(line => rows_on(line))
   }
 
   // The checks are just those that were declared.
   claim if succeeds {
     every variety: Variety {
-      result.field.checks.has(variety)
-        == lines_of(text).any(line => declares_check(unicode.trim(line), variety))
+      result.field.checks.has(variety) == lines_of(text).any(line => declares_check(line, variety))
     }
   }
 
@@ -45,14 +45,13 @@ pub fn parse(text: Str) -> FieldMap {
   var reader = Reader {}
   for index, line in lines {
     // The field so far has just the rows and the checks of the lines that have been read.
-    invariant grid_of(reader.field) == lines[..index].flat_map(done => rows_on(unicode.trim(done)))
+    invariant grid_of(reader.field) == lines[..index].flat_map(done => rows_on(done))
     invariant every variety: Variety {
-      reader.field.checks.has(variety)
-        == lines[..index].any(done => declares_check(unicode.trim(done), variety))
+      reader.field.checks.has(variety) == lines[..index].any(done => declares_check(done, variety))
     }
 
     reader.line = index + 1
-    reader.read_line(unicode.trim(line))
+    reader.read_line(line)
   }
 
   if reader.open_bracket is some(bracket) {
@@ -60,7 +59,11 @@ pub fn parse(text: Str) -> FieldMap {
   }
 
   if reader.first_row is none { fail Mistake { line: none, message: "the map has no plots" } }
-  FieldMap { field: reader.field, commented_rows: reader.commented_rows }
+  FieldMap {
+    field: reader.field,
+    commented_rows: reader.commented_rows,
+    first_empty_cell: reader.first_empty_cell,
+  }
 }
 
 // A word processor shows each of these as a new line. They're white space too, so one that was
@@ -86,14 +89,16 @@ fn Reader.read_line(edit self, line: Str) {
 
   claim if (old self).lists_its_repeats() { @lists_its_repeats() }
 
+  trimmed = unicode.trim(line)
+
   // Only a whole line can be a comment, so that a ditch drawn with # can't hide the plots beyond
   // it.
-  if line.starts_with("#") {
+  if trimmed.starts_with("#") {
     if could_be_row(line) { @commented_rows.push(@line) }
     return
   }
 
-  if after_checks_label(line) is some(numbers) { @read_checks(numbers) } else { @read_row(line) }
+  if after_checks_label(trimmed) is some(numbers) { @read_checks(numbers) } else { @read_row(line) }
 }
 
 // Whether a comment would hold a plot, and nothing but cells and brackets, if each # were a dot.
@@ -146,8 +151,19 @@ fn Reader.read_row(edit self, line: Str) {
   spaced = space_out_brackets(line)
   cells = @read_cells(unicode.words(spaced))
   if cells.is_empty() { return }
-  if has_plot(cells) { @check_width(cells.size) }
+  if has_plot(cells) {
+    @check_width(cells.size)
+    if @first_empty_cell is none and has_empty_cell(line) { @first_empty_cell = @line }
+  }
+
   @field.rows.push(cells)
+}
+
+// A spreadsheet puts a tab between cells. Empty ones after the last word don't move anything.
+fn has_empty_cell(row: Str) -> Bool {
+  are_empty = row.split('\t').map(cell => unicode.trim(cell).is_empty())
+  last_filled = are_empty.find_last_where(is_empty => not is_empty) else return false
+  are_empty[..last_filled].has(true)
 }
 
 fn Reader.read_cells(edit self, words: [Str]) -> List<Cell> {

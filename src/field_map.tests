@@ -100,7 +100,9 @@ test "a map with brackets, names, paths and checks reads back" (sketch: Sketch) 
   drawn = sketch.draw()
   if sketch.has_plot() {
     map = parse(drawn.text)
-    expect map == FieldMap { field: drawn.field, commented_rows: drawn.commented_rows }
+    expect map.field == drawn.field
+    expect map.commented_rows == drawn.commented_rows
+    expect map.first_empty_cell == drawn.first_empty_cell
     expect map.field.repeats.keys() == drawn.field.repeats.keys()
   } else {
     expect refusal(drawn.text) == "the map has no plots"

@@ -1,16 +1,19 @@
 // Finds the slips in a map that don't stop it from being read, but may spoil the book.
 import ./field_map { FieldMap }
 
-pub type Slip = commented_row(line: Int)
+pub type Slip = commented_row(line: Int) | empty_cell(line: Int)
 
 pub Slip is Shown {
   fn text(self) -> Text {
     match self {
       :commented_row(line) => "line {line} starts with #, so its plots were left out"
+      :empty_cell(line) => "line {line} has an empty cell. Mark bare ground with a dot"
     }
   }
 }
 
 pub fn find_slips(map: FieldMap) -> List<Slip> {
-  map.commented_rows.map(line => Slip.commented_row(line))
+  var slips = map.commented_rows.map(line => Slip.commented_row(line))
+  if map.first_empty_cell is some(line) { slips.push(:empty_cell(line)) }
+  slips
 }

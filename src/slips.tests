@@ -14,3 +14,18 @@ test "a comment that has no plot, or anything but cells and brackets, is quiet" 
 test "each such comment is reported, by its line in the file" {
   expect slips_of("# 1\n\nchecks: 2\u{2028}# 3\n2") == [:commented_row(1), :commented_row(4)]
 }
+
+test "a tab before a row's first word, or two together before its last, is an empty cell" {
+  row = each("\t1 2", "  \t 1 2", "1\t\t2", "1 \t \u{a0}\t 2", "\t[1 2]", "[1 2\t\t]", "1\t\t.")
+  expect slips_of(row) == [:empty_cell(1)]
+}
+
+test "other tabs are mere spacing" {
+  expect slips_of(each("1\t2", " 1 \t 2", "1\t2\t\t \t", "[\tA:\t1\t]\t")).is_empty()
+  line = each("\t\t", "\t.\t\t.", "\t#\t\tnorth", "\tchecks:\t\t1")
+  expect slips_of("{line}\n1 2").is_empty()
+}
+
+test "only the first empty cell is reported, after every row that's a comment" {
+  expect slips_of("1\t2\n\n3\t\t4\n\t5\t6\n#\t\t7") == [:commented_row(5), :empty_cell(3)]
+}

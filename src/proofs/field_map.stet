@@ -17,7 +17,8 @@ spec fn varieties_among(words: [Str]) -> List<Variety?> {
 
 // The row that a line draws, as a list of one, or an empty list if it draws none.
 spec fn rows_on(line: Str) -> List<List<Variety?>> {
-  if line.starts_with("#") or after_checks_label(line) is not none { return [] }
+  trimmed = unicode.trim(line)
+  if trimmed.starts_with("#") or after_checks_label(trimmed) is not none { return [] }
   row = varieties_among(unicode.words(space_out_brackets(line)))
   if row.is_empty() { [] } else { [row] }
 }
@@ -25,8 +26,9 @@ spec fn rows_on(line: Str) -> List<List<Variety?>> {
 spec fn grid_of(field: Field) -> List<List<Variety?>> { field.rows.map(row => varieties_in(row)) }
 
 spec fn declares_check(line: Str, variety: Variety) -> Bool {
-  not line.starts_with("#")
-    and after_checks_label(line) is some(numbers)
+  trimmed = unicode.trim(line)
+  not trimmed.starts_with("#")
+    and after_checks_label(trimmed) is some(numbers)
     and has_number(unicode.words(numbers.replace(",", " ")), variety)
 }
 
