@@ -110,6 +110,21 @@ test "an empty cell that was pasted from a spreadsheet is reported" with scenari
   })
 }
 
+test "a mistyped check is reported" with scenarios {
+  with_tool(() => {
+    write_file("mistyped", "checks: 90 19\n90 1 91 90\n")
+    write_file("yields", "4 5 8 6\n")
+    warning = "check 19 is declared but isn't on the map"
+    expect run_command("compare mistyped yields --from top-left") == warned([warning], """
+      plot,row,column,repeat,variety,check,measurement,check_mean,difference,check_plots
+      1,1,1,,90,yes,4,6.0,-2.0,4
+      2,1,2,,1,no,5,5.0,0.0,1 4
+      3,1,3,,91,no,8,5.0,3.0,1 4
+      4,1,4,,90,yes,6,4.0,2.0,1
+      """)
+  })
+}
+
 test "a map with no slips gets no report" with scenarios {
   with_tool(() => {
     map = "# Spring 2027\n#####\nchecks:\t\t8 9\n9\t[1\t2]\t\t\n\t~\t\t~\n[2\t1\t8]\n"
