@@ -344,7 +344,7 @@ fn expected_walk(field: Field, route: walk.Route) -> List<Plot> {
     .map(plot => Plot { ..plot, repeat: repeat_at.get((plot.at.row, plot.at.column)) })
 }
 
-fn expected_slips(drawn: Drawn) -> Text {
+fn expected_slips(drawn: Drawn, walked: [Plot]) -> Text {
   var report = ""
   for line in drawn.commented_rows {
     report += "fieldbook: line {line} starts with #, so its plots were left out\n"
@@ -352,6 +352,12 @@ fn expected_slips(drawn: Drawn) -> Text {
 
   if drawn.first_empty_cell is some(line) {
     report += "fieldbook: line {line} has an empty cell. Mark bare ground with a dot\n"
+  }
+
+  for variety in [u64(0), 1, 2, 3] {
+    if drawn.field.checks.has(variety) and walked.all(plot => plot.variety != variety) {
+      report += "fieldbook: check {variety} is declared but isn't on the map\n"
+    }
   }
 
   report
@@ -385,7 +391,7 @@ test "a book is written, filled in and mapped back, with its slips and faults re
   if not sketch.has_plot() { return }
   drawn = sketch.draw()
   walked = expected_walk(drawn.field, route)
-  reports = expected_slips(drawn) + expected_faults(drawn.field, walked)
+  reports = expected_slips(drawn, walked) + expected_faults(drawn.field, walked)
 
   // Each measurement spells out where it was taken.
   headings = "plot,row,column,repeat,variety,check,measurement"
