@@ -3,8 +3,6 @@
 ## Open questions
 Each of these can give a wrong answer with no warning, and a guard would also stop some good input.
 
-- **Should a declared check that's never planted be reported?** It isn't, so one `checks:` line can
-  serve many fields. But if 91 is mistyped there as 19, its plots are left out of every mean.
 - **Should `#3 4` be reported?** It isn't, since with a dot for the `#` it starts with `.3`, which is
   no cell. So a row whose `#` touches its first plot is still left out silently.
 - **Is a spreadsheet's wholly empty row a path?** No, a line of only tabs is blank, and isn't
@@ -17,8 +15,8 @@ Each of these can give a wrong answer with no warning, and a guard would also st
 2. The walk starts at the corner that I chose, and turns back at the end of each planted row.
 3. Each measurement goes to the plot where I took it. A path never uses one up.
 4. Measurements are refused if there are more or fewer of them than plots.
-5. I'm told of every variety that's missing from a repeat or doubled in one, and never of a declared
-   check.
+5. I'm told of every variety that's missing from a repeat or doubled in one. A declared check is
+   never reported as either.
 6. A plot's difference is from its nearest measured checks, and never from itself.
 7. I'm told of each slip that README.md lists, and a map with none of them gets no report of one.
 8. A report never changes the book or the results, and never hides another report.

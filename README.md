@@ -55,6 +55,8 @@ A report changes nothing on standard output, and the exit code is 1.
 - **An empty cell,** as from a spreadsheet. Tabs are mere spacing, so the plots after it slide left.
   A row with a plot has one if a tab comes before its first word, or two tabs with at most spaces
   between them come before its last word. Only the first such line is reported.
+- **A declared check that has no plot.** If it was mistyped, the real check is taken for a new
+  variety, and is left out of every mean. Each is reported once, in rising order.
 
 ## The measurements
 Give one for each plot, in walking order, with `NA` for a plot that was lost. The file is either:

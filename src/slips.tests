@@ -29,3 +29,13 @@ test "other tabs are mere spacing" {
 test "only the first empty cell is reported, after every row that's a comment" {
   expect slips_of("1\t2\n\n3\t\t4\n\t5\t6\n#\t\t7") == [:commented_row(5), :empty_cell(3)]
 }
+
+test "each declared check that has no plot is reported once, in rising order" {
+  expect slips_of("checks: 100 19 90\n1 090\nchecks: 019, 2")
+    == [:unplanted_check(2), :unplanted_check(19), :unplanted_check(100)]
+}
+
+test "a check needs just one plot, in a repeat or not, but one in a comment won't do" {
+  expect slips_of("checks: 8 9\n[1 8] 9\n[1 .] .").is_empty()
+  expect slips_of("checks: 9\n1 2\n# 9") == [:commented_row(3), :unplanted_check(9)]
+}
