@@ -125,6 +125,23 @@ test "a mistyped check is reported" with scenarios {
   })
 }
 
+test "a repeat whose brackets were forgotten is reported" with scenarios {
+  with_tool(() => {
+    warning = "plots outside the brackets: 3, the first at row 2 column 2"
+    expect book_of("checks: 9\n[1 2 3] 9\n9 1 2 2\n") == warned([warning], """
+      plot,row,column,repeat,variety,check,measurement
+      1,1,1,1,1,no,
+      2,1,2,1,2,no,
+      3,1,3,1,3,no,
+      4,1,4,,9,yes,
+      5,2,4,,2,no,
+      6,2,3,,2,no,
+      7,2,2,,1,no,
+      8,2,1,,9,yes,
+      """)
+  })
+}
+
 test "a map with no slips gets no report" with scenarios {
   with_tool(() => {
     map = "# Spring 2027\n#####\nchecks:\t\t8 9\n9\t[1\t2]\t\t\n\t~\t\t~\n[2\t1\t8]\n"
