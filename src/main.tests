@@ -142,6 +142,42 @@ test "a repeat whose brackets were forgotten is reported" with scenarios {
   })
 }
 
+test "every slip is reported in order, by both commands and in every format" with scenarios {
+  with_tool(() => {
+    write_file("slipped", "checks: 8\n[1] 2\n2\t\t1\n# 3 4")
+    write_file("same_field", "[1] 2\n2 1")
+    write_file("yields", "1 2 3 4")
+    options = "--from bottom-right --format {each(sheets.Format.all).name}"
+    var reports: List<Str> = [
+      "fieldbook: line 4 starts with #, so its plots were left out",
+      "fieldbook: line 3 has an empty cell. Mark bare ground with a dot",
+      "fieldbook: check 8 is declared but isn't on the map",
+      "fieldbook: plots outside the brackets: 3, the first at row 1 column 2",
+      "fieldbook: variety 2 is missing from repeat 1",
+    ]
+
+    book = run_command("book slipped {options}")
+    expect book.exit_code == 1 and book.stderr.lines() == reports
+    expect book.stdout == run_command("book same_field {options}").stdout
+
+    compared = run_command("compare slipped yields {options}")
+    reports.push("fieldbook: 4 plots have no measured check to be compared with")
+    expect compared.exit_code == 1 and compared.stderr.lines() == reports
+    expect compared.stdout == run_command("compare same_field yields {options}").stdout
+  })
+}
+
+test "a refusal comes with no report of a slip" with scenarios {
+  with_tool(() => {
+    map = "checks: 8\n[1] 2\n2\t\t1\n# 3 4"
+    expect book_of("{map}\n]") == refused("field.map: line 5: this ] has no [ before it")
+    write_file("slipped", map)
+    write_file("yields", "1 2 3")
+    expect run_command("compare slipped yields --from top-left")
+      == refused("yields: 3 measurements for 4 plots. Each plot needs one, or NA if it was lost")
+  })
+}
+
 test "a map with no slips gets no report" with scenarios {
   with_tool(() => {
     map = "# Spring 2027\n#####\nchecks:\t\t8 9\n9\t[1\t2]\t\t\n\t~\t\t~\n[2\t1\t8]\n"
@@ -375,6 +411,14 @@ fn expected_slips(drawn: Drawn, walked: [Plot]) -> Text {
     if drawn.field.checks.has(variety) and walked.all(plot => plot.variety != variety) {
       report += "fieldbook: check {variety} is declared but isn't on the map\n"
     }
+  }
+
+  outside = walked
+    .filter(plot => plot.repeat is none and not drawn.field.checks.has(plot.variety))
+    .map(plot => (plot.at.row, plot.at.column))
+  if not drawn.field.repeats.is_empty() and outside.min() is some((row, column)) {
+    place = "row {row} column {column}"
+    report += "fieldbook: plots outside the brackets: {outside.size}, the first at {place}\n"
   }
 
   report
