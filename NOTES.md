@@ -1,14 +1,12 @@
 # Notes
 
 ## Open questions
-Each of these can give a wrong answer with no warning, and a guard would also stop some good input.
+Each of these can still spoil a book with no warning, since the rules for slips leave it out.
 
 - **Should `#3 4` be reported?** It isn't, since with a dot for the `#` it starts with `.3`, which is
   no cell. So a row whose `#` touches its first plot is still left out silently.
 - **Is a spreadsheet's wholly empty row a path?** No, a line of only tabs is blank, and isn't
   reported. So the rows below it move up.
-- **Should plots outside the brackets be reported?** They aren't, since they may be borders. So a
-  repeat whose brackets were forgotten isn't checked.
 
 ## Rules that must always hold
 1. Every planted plot is in the walk exactly once, at its place on the map, and no path or ditch is.

@@ -57,6 +57,9 @@ A report changes nothing on standard output, and the exit code is 1.
   between them come before its last word. Only the first such line is reported.
 - **A declared check that has no plot.** If it was mistyped, the real check is taken for a new
   variety, and is left out of every mean. Each is reported once, in rising order.
+- **Plots outside the brackets,** if the map has any brackets. They're in no repeat, so a repeat
+  whose brackets were forgotten isn't checked. One report gives their count and the first in reading
+  order. Checks aren't counted.
 
 ## The measurements
 Give one for each plot, in walking order, with `NA` for a plot that was lost. The file is either:

@@ -283,6 +283,7 @@ test "compare reports faulty repeats, and plots that have no checks" with scenar
     result = run_command("compare unchecked yields --from top-left")
     expect result.exit_code == 1 and result.stdout.lines()[1] == "1,1,1,1,1,no,5,NA,NA,"
     expect result.stderr.lines() == [
+      "fieldbook: plots outside the brackets: 1, the first at row 1 column 2",
       "fieldbook: variety 2 is missing from repeat 1",
       "fieldbook: 2 plots have no measured check to be compared with",
     ]

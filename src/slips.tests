@@ -39,3 +39,14 @@ test "a check needs just one plot, in a repeat or not, but one in a comment won'
   expect slips_of("checks: 8 9\n[1 8] 9\n[1 .] .").is_empty()
   expect slips_of("checks: 9\n1 2\n# 9") == [:commented_row(3), :unplanted_check(9)]
 }
+
+test "plots outside the brackets are counted, with the first in reading order" {
+  expect slips_of("[1 2 3]\n1 2 2") == [:outside_brackets(3, Position { row: 2, column: 1 })]
+  expect slips_of("checks: 9\n---\n9 [A: 1] 2\n2 9 [A: 2]")
+    == [:outside_brackets(2, Position { row: 2, column: 3 })]
+}
+
+test "empty brackets count, but those in a comment don't" {
+  expect slips_of("[]\n1") == [:outside_brackets(1, Position { row: 1, column: 1 })]
+  expect slips_of("# [north]\n1 2").is_empty()
+}
