@@ -87,6 +87,11 @@ These are proved for every input, apart from what follows "Only tested".
   no plot or gap is lost or made up, and the checks are just those declared. Only tested: splitting
   the text into lines and words, spotting the `checks:` label, which repeat the brackets put a plot
   in, and which maps are accepted.
+- **The slips.** A check is reported if, and only if, it's declared and has no plot. If there are
+  brackets, the plots that are in no repeat and aren't checks are reported, with their true count and
+  first. Every comment that's judged to be a row is reported by its line number, as is the first row
+  of plots that's judged to have an empty cell, and no other line is. Only tested: those two
+  judgments, whether a map has brackets, the reports' order and wording, and that none is repeated.
 - **The walk.** It has every planted plot exactly once, with its own position and variety, and no
   path. It takes the rows (or columns) in order from the chosen corner, sets out away from that
   corner, and turns back after each planted one. Nothing about its order is left to tests.
@@ -103,13 +108,15 @@ These are proved for every input, apart from what follows "Only tested".
   needs, up to 9, with a half going away from zero. The difference is the measurement less that
   mean. Only tested: the report of plots that have no check.
 - **The commands.** Both read the whole of their files, use the walk that `--from` and `--along` ask
-  for, and make a warning for each fault in a repeat. `compare` lays out results only for
-  measurements that were accepted for that walk. Only tested: reading the command line, the files'
-  encoding and line endings, everything that's printed, and the exit codes.
+  for, and make a warning for each slip and then for each fault in a repeat. `book` makes no other.
+  `compare` lays out results only for measurements that were accepted for that walk. Only tested:
+  reading the command line, the files' encoding and line endings, everything that's printed, and the
+  exit codes.
 
-Generated tests cover maps with brackets, names, paths and any kind of line break, books whose rows
-were moved, dropped or added, books with extra columns and blank rows, and both commands against
-slow models, from every corner and along rows and columns. A script runs a field of 40,000 plots.
+Generated tests cover maps with brackets, names, paths, comments and any kind of line break, maps
+pasted with empty cells, books whose rows were moved, dropped or added, books with extra columns and
+blank rows, and both commands against slow models, from every corner and along rows and columns. A
+script runs a field of 40,000 plots.
 
 The proofs don't rule out a crash. Overflow, indexes, and that no digit is dropped when a number is
 printed, are checked at run time.

@@ -33,11 +33,21 @@ pub spec fn Field.plot_at(self, at: Position) -> Plot? {
 
 pub spec fn Field.is_planted(self, at: Position) -> Bool { @plot_at(at) is not none }
 
+pub spec fn is_in_reading_order(plots: [Plot]) -> Bool {
+  every j, later in plots {
+    every earlier in plots[..j] {
+      (earlier.at.row, earlier.at.column) < (later.at.row, later.at.column)
+    }
+  }
+}
+
 // Lists the plots in reading order.
 pub fn Field.plots(self) -> List<Plot> {
   // Each planted cell is listed once, with its own variety and repeat, and nothing else is listed.
   claim every plot in result { @plot_at(plot.at) == plot }
   claim every at: Position { result.count(plot => plot.at == at) == Int(@is_planted(at)) }
+
+  claim is_in_reading_order(result)
 
   var plots = List<Plot>()
   for row_index, row in @rows {

@@ -41,6 +41,12 @@ pub fn parse(text: Str) -> FieldMap {
     every row in result.field.rows { are_listed(row, result.field.repeats) }
   }
 
+  // The lines that are noted are just those that have each slip.
+  claim if succeeds { result.commented_rows == commented_rows_in(lines_of(text)) }
+  claim if succeeds {
+    result.first_empty_cell == first_empty_cell_in(lines_of(text))
+  }
+
   lines = lines_of(text)
   var reader = Reader {}
   for index, line in lines {
@@ -49,6 +55,9 @@ pub fn parse(text: Str) -> FieldMap {
     invariant every variety: Variety {
       reader.field.checks.has(variety) == lines[..index].any(done => declares_check(done, variety))
     }
+
+    invariant reader.commented_rows == commented_rows_in(lines[..index])
+    invariant reader.first_empty_cell == first_empty_cell_in(lines[..index])
 
     reader.line = index + 1
     reader.read_line(line)
@@ -88,6 +97,12 @@ fn Reader.read_line(edit self, line: Str) {
   }
 
   claim if (old self).lists_its_repeats() { @lists_its_repeats() }
+  claim @commented_rows == old @commented_rows + if is_commented_row(line) { [@line] } else { [] }
+  claim if succeeds {
+    @first_empty_cell
+      == ((old @first_empty_cell)
+        else if is_row_with_empty_cell(line) { some(@line) } else { none })
+  }
 
   trimmed = unicode.trim(line)
 

@@ -85,6 +85,13 @@ fn book(map: cli.File, options: BookOptions) -> Output {
     last field_map.parse returned parsed and warns_of(result.warnings, parsed)
   }
 
+  // There's no other warning.
+  claim if succeeds {
+    last field_map.parse returned parsed
+      and result.warnings.size
+        == slips.find_slips(parsed).size + repeats.find_faults(parsed.field).size
+  }
+
   drawn = read_typed(map, field_map.parse)
   field = drawn.field
   plots = walk.plots_in_order(field, walk.Route { start: options.start, along: options.along })

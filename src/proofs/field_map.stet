@@ -36,6 +36,25 @@ spec fn has_number(words: [Str], variety: Variety) -> Bool {
   words.any(word => word.to_u64() == variety)
 }
 
+spec fn is_commented_row(line: Str) -> Bool {
+  unicode.trim(line).starts_with("#") and could_be_row(line)
+}
+
+spec fn commented_rows_in(lines: [Text]) -> [Int] {
+  last = lines.last() else return []
+  commented_rows_in(lines[..lines.size - 1])
+    + if is_commented_row(last) { [lines.size] } else { [] }
+}
+
+spec fn is_row_with_empty_cell(line: Str) -> Bool {
+  rows_on(line).any(row => row.any(variety => variety is not none)) and has_empty_cell(line)
+}
+
+spec fn first_empty_cell_in(lines: [Text]) -> Int? {
+  index = try lines.find_where(line => is_row_with_empty_cell(line))
+  index + 1
+}
+
 spec fn are_listed(row: [Cell], repeats: Set<RepeatName>) -> Bool {
   every cell in row {
     if cell is :planted(_, some(repeat)) { repeats.has(repeat) }
