@@ -35,3 +35,17 @@ for long in long-book long-list; do
   [ ! -s results ]
   grep -qF '40,001 measurements for 40,000 plots' err
 done
+
+# Slips are all reported at this size too, and leave the book as it was.
+awk 'NR == 1 { for (check = 60000; check > 50000; check--) $0 = $0 " " check }
+  NR == 3 { $0 = "\t" $0 }
+  { print }
+  END { for (line = 0; line < 10000; line++) print "# 1 2" }' map > slipped
+code=0
+"$PROGRAM" book slipped --from bottom-right --along columns > slipped-book 2> err || code=$?
+[ "$code" -eq 1 ]
+cmp book slipped-book
+[ "$(grep -c 'starts with #' err)" -eq 10000 ]
+[ "$(grep -c 'line 3 has an empty cell' err)" -eq 1 ]
+[ "$(grep -c "is declared but isn't on the map" err)" -eq 10000 ]
+[ "$(wc -l < err)" -eq 20001 ]
