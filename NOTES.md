@@ -3,8 +3,8 @@
 ## Open questions
 Each of these can still spoil a book with no warning, since the rules for slips leave it out.
 
-- **Should `#3 4` be reported?** It isn't, since with a dot for the `#` it starts with `.3`, which is
-  no cell. So a row whose `#` touches its first plot is still left out silently.
+- **Should `#3 4` be reported?** It isn't, since with a dot for the `#` it starts with `.3`, which
+  is no cell. So a row whose `#` touches its first plot is still left out silently.
 - **Is a spreadsheet's wholly empty row a path?** No, a line of only tabs is blank, and isn't
   reported. So the rows below it move up.
 

@@ -36,8 +36,9 @@ as with `| head`, ends it with 141.
 - Rows and columns count from 1 at the top left. Paths count, but blank lines, the `checks:` line
   and lines that start with `#` don't.
 - A repeat runs from `[` to `]` in reading order. It should hold every variety on the map that isn't
-  listed after `checks:`, and one that's missing from it or doubled in it is reported. So a border or
-  filler variety is reported as missing, and one that was left off the whole map can't be noticed.
+  listed after `checks:`, and one that's missing from it or doubled in it is reported. So a border
+  or filler variety is reported as missing, and one that was left off the whole map can't be
+  noticed.
 - A faulty repeat doesn't stop the work, since the field may really have been sown that way. The
   output is still written, and the exit code is 1.
 - For repeats that lie side by side, name the brackets. Those with the same name are one repeat:
@@ -49,9 +50,9 @@ as with `| head`, ends it with 141.
 Both commands report these on standard error, in this order and before any faults in the repeats.
 A report changes nothing on standard output, and the exit code is 1.
 
-- **A row that starts with `#`.** It's a comment, so its plots are left out. Each comment is reported
-  that would hold a plot, and nothing but cells and brackets, if every `#` in it were a dot. So
-  `# 3 4` and `# 2027` are reported, but not `# Spring 2027`, `#####` or `#3 4`.
+- **A row that starts with `#`.** It's a comment, so its plots are left out. Each comment is
+  reported that would hold a plot, and nothing but cells and brackets, if every `#` in it were a
+  dot. So `# 3 4` and `# 2027` are reported, but not `# Spring 2027`, `#####` or `#3 4`.
 - **An empty cell,** as from a spreadsheet. Tabs are mere spacing, so the plots after it slide left.
   A row with a plot has one if a tab comes before its first word, or two tabs with at most spaces
   between them come before its last word. Only the first such line is reported.
@@ -87,11 +88,12 @@ These are proved for every input, apart from what follows "Only tested".
   no plot or gap is lost or made up, and the checks are just those declared. Only tested: splitting
   the text into lines and words, spotting the `checks:` label, which repeat the brackets put a plot
   in, and which maps are accepted.
-- **The slips.** A check is reported if, and only if, it's declared and has no plot. If there are
-  brackets, the plots that are in no repeat and aren't checks are reported, with their true count and
-  first. Every comment that's judged to be a row is reported by its line number, as is the first row
-  of plots that's judged to have an empty cell, and no other line is. Only tested: those two
-  judgments, whether a map has brackets, the reports' order and wording, and that none is repeated.
+- **The slips.** Every declared check that has no plot is reported as not on the map, and no other
+  variety is. If there are brackets, the plots that are in no repeat and aren't checks are reported,
+  with their true count and first. Every comment that's judged to be a row is reported by its line
+  number, as is the first row of plots that's judged to have an empty cell, and no other line is.
+  Only tested: those two judgments, whether a map has brackets, the reports' order and wording, and
+  that none is repeated.
 - **The walk.** It has every planted plot exactly once, with its own position and variety, and no
   path. It takes the rows (or columns) in order from the chosen corner, sets out away from that
   corner, and turns back after each planted one. Nothing about its order is left to tests.

@@ -5,7 +5,7 @@ import unicode
 import ./field { Cell, Field, RepeatName, Variety, has_plot }
 import ./typed { Mistake }
 
-// The field that a map draws, and the lines that may not have been read as they were meant.
+// The field that a map draws, and the numbers of the lines that may have been meant another way.
 pub data FieldMap { field: Field, commented_rows: List<Int>, first_empty_cell: Int? }
 
 // The first row that has a plot, whose width the others have to match.
