@@ -1,12 +1,7 @@
 # Notes
 
 ## Open questions
-Each of these can still spoil a book with no warning, since the rules for slips leave it out.
-
-- **Should `#3 4` be reported?** It isn't, since with a dot for the `#` it starts with `.3`, which
-  is no cell. So a row whose `#` touches its first plot is still left out silently.
-- **Is a spreadsheet's wholly empty row a path?** No, a line of only tabs is blank, and isn't
-  reported. So the rows below it move up.
+None.
 
 ## Rules that must always hold
 1. Every planted plot is in the walk exactly once, at its place on the map, and no path or ditch is.
@@ -18,6 +13,10 @@ Each of these can still spoil a book with no warning, since the rules for slips 
 6. A plot's difference is from its nearest measured checks, and never from itself.
 7. I'm told of each slip that README.md lists, and a map with none of them gets no report of one.
 8. A report never changes the book or the results, and never hides another report.
+9. A ranking lists every variety on the map exactly once, and counts every plot once, under its own
+   variety. No variety ranks ahead of one with a better `adjusted`.
+10. How good a check is never favours its neighbours or harms them: adding the same whole number to
+    every measurement of one check variety changes no other variety's `adjusted`.
 
 ## Other rules
 - A variety is a whole number below 2^64, and 007 is the same variety as 7.
@@ -36,7 +35,9 @@ Each of these can still spoil a book with no warning, since the rules for slips 
   headings, with `row`, `column`, `variety` and `measurement` once each. Other columns are ignored.
 - A row of a book that has more or fewer cells than the headings is refused, unless it's blank. So
   is a quotation mark in a cell that isn't quoted.
-- Means and differences have one more decimal place than the finest measurement needs, up to 9. A
-  half is rounded away from zero.
-- If there are fewer measured checks than were asked for, all are used. A plot with none has NA for
-  its difference, and that's reported.
+- Means, differences, surpluses and grounds have one more decimal place than the finest measurement
+  needs, up to 9. A half is rounded away from zero.
+- If there are fewer measured checks than were asked for, or for `rank` fewer plots with a surplus,
+  all are used. In `compare`, a plot with none has NA for its difference, and that's reported.
+- A check variety with just one measured plot adjusts nothing, but is itself adjusted and ranked,
+  and counts in the mean that `vs_checks` is taken from.

@@ -62,6 +62,12 @@ A report changes nothing on standard output, and the exit code is 1.
   whose brackets were forgotten isn't checked. One report gives their count and the first in reading
   order. Checks aren't counted.
 
+Two slips aren't reported, so look for them yourself:
+
+- `#3 4`, with the `#` touching the first plot, is a quiet comment, and its plots are left out.
+- A line of only tabs, such as a spreadsheet's wholly empty row, is blank and not a path. So the
+  rows below it move up.
+
 ## The measurements
 Give one for each plot, in walking order, with `NA` for a plot that was lost. The file is either:
 
