@@ -30,6 +30,9 @@ pub fn most_places(values: [Measurement]) -> Places {
   values.map(value => places_needed(value)).max() else 0
 }
 
+// What's worked out from measurements gets one more place than they need, if there's room.
+pub fn mean_places(measured_places: Places) -> Places { min(measured_places + 1, Amount.places) }
+
 // The fewest decimal places that show the amount exactly.
 fn places_needed(amount: Amount) -> Places {
   claim every places: Places { is_exact_to(amount, places) == (places >= result) }
@@ -61,7 +64,7 @@ fn last_place(places: Places) -> Int {
 }
 
 // A mean that's halfway between two choices is rounded away from zero, as a spreadsheet would.
-pub fn rounded_mean(values: [Measurement], places: Places) -> Amount {
+pub fn rounded_mean(values: [Amount], places: Places) -> Amount {
   require values.size > 0
 
   // It's never more than half of its last place from the true mean.
@@ -101,9 +104,11 @@ pub fn show(amount: Amount, places: Places) -> Text {
 }
 
 expect places_needed(1200) == 0 and places_needed(-0.25) == 2 and places_needed(0.000000001) == 9
+expect mean_places(0) == 1 and mean_places(8) == 9 and mean_places(9) == 9
 expect show(1200, 0) == "1200" and show(-0.25, 3) == "-0.250" and show(0, 1) == "0.0"
 expect rounded_mean([1, 1, 1, 2], 1) == 1.3 and rounded_mean([-1, -1, -1, -2], 1) == -1.3
 expect rounded_mean([0, 0, 1], 1) == 0.3 and rounded_mean([0, 1, 1], 1) == 0.7
+expect rounded_mean([3_000_000_000; 4], 9) == 3_000_000_000
 expect parse_measurement(each("1e9", "-1e9", "0.0000000001", "4,5", "nan", ".", "-", "")) is none
 
 test "what's shown reads back the same" (value: Measurement) {

@@ -1,11 +1,11 @@
 // Finds the check plots that are nearest to a plot.
-import ./amounts { Measurement }
+import ./amounts { Amount }
 import ./field { Position }
 
 pub type Wanted = Int where it >= 1
 
-// A check plot that has been measured. Its number is its turn in the walk.
-pub data Check { number: Int, at: Position, value: Measurement }
+// A check plot, with the value that it gives to a mean. Its number is its turn in the walk.
+pub data Check { number: Int, at: Position, value: Amount }
 
 pub spec fn is_in_walking_order(checks: [Check]) -> Bool {
   every j in 0..checks.size {

@@ -41,7 +41,7 @@ pub fn compare(field: Field, readings: [Reading], wanted: Wanted) -> Results {
   claim result.mean_places == min(result.measured_places + 1, 9)
 
   measured_places = amounts.most_places(readings.filter_map(reading => reading.value))
-  mean_places = min(measured_places + 1, Amount.places)
+  mean_places = amounts.mean_places(measured_places)
   checks = measured_checks(field, readings)
   comparisons = readings.map(reading => {
     compare_plot(reading, nearest.checks_near(reading.plot.at, checks, wanted), mean_places)
