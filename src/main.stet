@@ -3,7 +3,9 @@ import cli
 import io
 import system
 import ./field_map { FieldMap }
+import ./ground
 import ./nearest
+import ./ranking
 import ./readings
 import ./repeats
 import ./results
@@ -22,6 +24,8 @@ type Command =
   | book(map: cli.File, BookOptions)
   // show each plot's difference from its nearest checks
   | compare(map: cli.File, measurements: cli.File, CompareOptions)
+  // rank the varieties, allowing for the ground
+  | rank(map: cli.File, measurements: cli.File, RankOptions)
 
 // The corner has no default, since a wrong one would give every measurement to the wrong plot.
 data BookOptions {
@@ -37,9 +41,21 @@ data CompareOptions {
   format: sheets.Format = :csv,  // how to print it
 }
 
+data RankOptions {
+  start: walk.Corner,            // the corner of the map where the walk started
+  along: walk.Along = :rows,     // what the walk went back and forth along
+  nearest: nearest.Wanted = 3,   // how many check plots to judge the ground by
+  best: ranking.Best = :high,    // which end of the scale comes first
+  format: sheets.Format = :csv,  // how to print it
+}
+
 Command is cli.Cli
 BookOptions is cli.Cli { start as "--from", along as "--along", format as "--format" }
 CompareOptions is cli.Cli { start as "--from", along as "--along", format as "--format" }
+
+RankOptions is cli.Cli {
+  start as "--from", along as "--along", best as "--best", format as "--format"
+}
 
 // An input that can't be used. Nothing is printed but the message.
 data Refusal { message: Text }
@@ -144,10 +160,22 @@ fn compare(map: cli.File, measurements: cli.File, options: CompareOptions) -> Ou
   Output { sheet: sheets.comparisons(field, compared, options.format), warnings }
 }
 
+fn rank(map: cli.File, measurements: cli.File, options: RankOptions) -> Output {
+  drawn = read_typed(map, field_map.parse)
+  field = drawn.field
+  plots = walk.plots_in_order(field, walk.Route { start: options.start, along: options.along })
+  taken = read_typed(measurements, text => readings.parse(text, plots))
+  adjustment = ground.adjust(field, taken, options.nearest)
+  standings = ranking.rank(field, adjustment, options.best)
+  sheet = sheets.ranks(field, adjustment, standings, options.format)
+  Output { sheet, warnings: map_warnings(drawn) }
+}
+
 fn run(command: Command) -> Output {
   match command {
     :book(map, options) => book(map, options)
     :compare(map, measurements, options) => compare(map, measurements, options)
+    :rank(map, measurements, options) => rank(map, measurements, options)
   }
 }
 

@@ -298,6 +298,153 @@ test "measurements are refused if their count is wrong" with scenarios {
   })
 }
 
+fn rank_of(map: Str, measurements: Str, options: Str = "--format csv") -> CommandResult {
+  write_file("field.map", map)
+  write_file("yields", measurements)
+  run_command("rank field.map yields --from top-left {options}")
+}
+
+test "a variety on poor ground ranks ahead of one with a higher mean" with scenarios {
+  with_tool(() => {
+    result = rank_of("checks: 90 91\n90 1 91 | 90 2 91\n", "4 7 8 6 8 10", "--nearest 2")
+    expect result == printed("""
+      rank,variety,check,measured,lost,mean,adjusted,vs_checks
+      1,91,yes,2,0,9.0,9.0,2.0
+      2,1,no,1,0,7.0,8.0,1.0
+      3,2,no,1,0,8.0,7.0,0.0
+      4,90,yes,2,0,5.0,5.0,-2.0
+      """)
+  })
+}
+
+test "the lowest can be best, with ties sharing a rank and lost varieties last" with scenarios {
+  with_tool(() => {
+    result = rank_of(
+      "checks: 90 91\n[90 10 9 4 3 5 91]\n[90 10 9 4 3 5 91]\n",
+      "1 3 2 NA NA 6 8 8 NA NA NA 4 3 1",
+      "--best low",
+    )
+    expect result == printed("""
+      rank,variety,check,measured,lost,mean,adjusted,vs_checks
+      1,90,yes,2,0,1.0,1.0,-3.5
+      2,9,no,2,0,3.0,3.0,-1.5
+      2,10,no,2,0,3.0,3.0,-1.5
+      4,5,no,1,1,6.0,6.0,1.5
+      5,91,yes,2,0,8.0,8.0,3.5
+      NA,3,no,0,2,NA,NA,NA
+      NA,4,no,0,2,NA,NA,NA
+      """)
+  })
+}
+
+test "each step of a ranking uses the rounded value of the one before" with scenarios {
+  with_tool(() => {
+    result = rank_of("checks: 9\n9 1 9 2 9 3 9\n", "1 2 1 2 1 2 2", "--nearest 1")
+    expect result == printed("""
+      rank,variety,check,measured,lost,mean,adjusted,vs_checks
+      1,1,no,1,0,2.0,2.3,0.9
+      1,2,no,1,0,2.0,2.3,0.9
+      3,3,no,1,0,2.0,1.7,0.3
+      4,9,yes,4,0,1.3,1.4,0.0
+      """)
+  })
+}
+
+test "a filled-in book is ranked as a table" with scenarios {
+  with_tool(() => {
+    write_file(
+      "nursery",
+      """
+        # Spring nursery, two repeats
+        checks: 90 91
+
+        [ 90  1  2  |   3  91
+           4 91  5  |  90   6 ]
+        ~~~~~~~~~~~~~~~~~~~~~~~
+        [  5  3 90  |   6   1
+          91  2  4  |  91   . ]
+        """,
+    )
+    write_file(
+      "filled",
+      """
+        plot,row,column,repeat,variety,check,measurement
+        1,1,6,1,91,yes,4.8
+        2,2,6,1,6,no,5.4
+        3,4,6,2,1,no,5.3
+        4,5,5,2,91,yes,4.6
+        5,4,5,2,6,no,4.9
+        6,2,5,1,90,yes,4.9
+        7,1,5,1,3,no,4.7
+        8,1,3,1,2,no,5.2
+        9,2,3,1,5,no,NA
+        10,4,3,2,90,yes,4.5
+        11,5,3,2,4,no,4.4
+        12,5,2,2,2,no,4.8
+        13,4,2,2,3,no,4.7
+        14,2,2,1,91,yes,4.4
+        15,1,2,1,1,no,5.6
+        16,1,1,1,90,yes,5.0
+        17,2,1,1,4,no,4.6
+        18,4,1,2,5,no,5.1
+        19,5,1,2,91,yes,4.1
+        """,
+    )
+    result = run_command("rank nursery filled --from top-right --along columns --format table")
+    expect result == printed("""
+      rank  variety  check  measured  lost  mean  adjusted  vs_checks
+         1        1     no         2     0  5.45      5.43       0.72
+         2        5     no         1     1  5.10      5.35       0.64
+         3        6     no         2     0  5.15      5.07       0.36
+         4        2     no         2     0  5.00      5.05       0.34
+         5       90    yes         3     0  4.80      4.91       0.20
+         6        3     no         2     0  4.70      4.77       0.06
+         7        4     no         2     0  4.50      4.62      -0.09
+         8       91    yes         4     0  4.48      4.51      -0.20
+      """)
+  })
+}
+
+test "a ranking's grid shows the grounds and the adjusted measurements" with scenarios {
+  with_tool(() => {
+    result =
+      rank_of("checks: 90 91\n90 1 | 91\n91 2 | 90\n", "4 5 9 7 NA 8", "--nearest 1 --format grid")
+    expect result == printed("""
+      Ground (* is a check)
+      row    c1     c2   c3    c4
+        1  -0.5*  -1.5    |   1.5*
+        2  -1.5*  -0.5    |   0.5*
+
+      Adjusted measurements (* is a check)
+      row   c1    c2   c3    c4
+        1  4.5*  6.5    |   7.5*
+        2  9.5*   NA    |   6.5*
+      """)
+  })
+}
+
+test "rank refuses what compare does" with scenarios {
+  with_tool(() => {
+    expect rank_of("checks: 9\n9 1 | 2 9\n", "4 5 6 7 8")
+      == refused("yields: 5 measurements for 4 plots. Each plot needs one, or NA if it was lost")
+
+    write_file("typo", "1 2 x 4")
+    write_file("unwalked", run_command("book map --from top-right").stdout.replace(",\n", ",7\n"))
+    arguments = each("map typo", "map unwalked", "map missing", "typo yields", "missing yields")
+    result = run_command("rank {arguments} --from top-left")
+    expect result.exit_code == 2 and result == run_command("compare {arguments} --from top-left")
+  })
+}
+
+test "rank needs a corner, and refuses options that make no sense" with scenarios {
+  with_tool(() => {
+    write_file("yields", "1 2 3 4")
+    options = each("--best low", "--from top-left --best 1", "--from top-left --nearest 0")
+    result = run_command("rank map yields {options}")
+    expect result.exit_code == 2 and result.stdout == ""
+  })
+}
+
 test "a reader that goes away ends the tool with 141" with scenarios {
   with_tool(() => {
     process = start_command("book map --from top-left")

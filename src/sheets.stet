@@ -3,13 +3,17 @@ import csv
 import unicode
 import ./amounts { Amount, Places }
 import ./drawing
-import ./field { Field, Plot, Position }
+import ./field { Field, Plot, Position, Variety }
+import ./ground { Adjustment }
+import ./ranking { Standing }
 import ./results { Results }
 
 pub type Format = csv | table | grid
 
 const plot_headings: List<Text> = ["plot", "row", "column", "repeat", "variety", "check"]
 const result_headings: List<Text> = ["measurement", "check_mean", "difference", "check_plots"]
+const tally_headings: List<Text> = ["rank", "variety", "check", "measured", "lost"]
+const mean_headings: List<Text> = ["mean", "adjusted", "vs_checks"]
 
 pub fn book(field: Field, walk: [Plot], format: Format) -> Text {
   match format {
@@ -24,6 +28,15 @@ pub fn comparisons(field: Field, results: Results, format: Format) -> Text {
     :csv => as_csv(comparison_rows(field, results))
     :table => as_table(comparison_rows(field, results))
     :grid => comparison_grids(field, results)
+  }
+}
+
+// A grid shows the workings in place of the standings.
+pub fn ranks(field: Field, adjustment: Adjustment, standings: [Standing], format: Format) -> Text {
+  match format {
+    :csv => as_csv(standing_rows(field, standings, adjustment.places))
+    :table => as_table(standing_rows(field, standings, adjustment.places))
+    :grid => adjustment_grids(field, adjustment)
   }
 }
 
@@ -50,6 +63,25 @@ fn comparison_rows(field: Field, results: Results) -> List<List<Text>> {
   rows
 }
 
+fn standing_rows(field: Field, standings: [Standing], places: Places) -> List<List<Text>> {
+  var rows: List<List<Text>> = [tally_headings + mean_headings]
+  for standing in standings {
+    tally = standing.tally
+    rows.push([
+      if standing.rank is some(rank) { "{rank}" } else { "NA" },
+      "{tally.variety}",
+      check_cell(field, tally.variety),
+      "{tally.measured}",
+      "{tally.lost}",
+      amount_cell(tally.mean, places),
+      amount_cell(tally.adjusted, places),
+      amount_cell(standing.vs_checks, places),
+    ])
+  }
+
+  rows
+}
+
 fn book_grid(field: Field, walk: [Plot]) -> Text {
   var numbers = Map<Position, Text>()
   for index, plot in walk { numbers[plot.at] = "{index + 1}" }
@@ -69,12 +101,29 @@ fn comparison_grids(field: Field, results: Results) -> Text {
     + drawing.draw(field, "Differences from the nearest checks", differences)
 }
 
+fn adjustment_grids(field: Field, adjustment: Adjustment) -> Text {
+  var grounds = Map<Position, Text>(), adjusted = Map<Position, Text>()
+  for plot in adjustment.plots {
+    at = plot.reading.plot.at
+    grounds[at] = amount_cell(plot.ground, adjustment.places)
+    adjusted[at] = amount_cell(plot.adjusted, adjustment.places)
+  }
+
+  drawing.draw(field, "Ground", grounds)
+    + "\n"
+    + drawing.draw(field, "Adjusted measurements", adjusted)
+}
+
+fn check_cell(field: Field, variety: Variety) -> Text {
+  if field.checks.has(variety) { "yes" } else { "no" }
+}
+
 fn amount_cell(amount: Amount?, places: Places) -> Text {
   if amount is some(known) { amounts.show(known, places) } else { "NA" }
 }
 
 fn plot_cells(field: Field, index: Int, plot: Plot) -> List<Text> {
-  check = if field.is_check(plot) { "yes" } else { "no" }
+  check = check_cell(field, plot.variety)
   ["{index + 1}", "{plot.at.row}", "{plot.at.column}", plot.repeat else "", "{plot.variety}", check]
 }
 
