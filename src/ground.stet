@@ -13,6 +13,19 @@ pub data AdjustedPlot { reading: Reading, ground: Amount, adjusted: Amount? }
 // The plots are in walking order. The places are those that every mean is rounded to.
 pub data Adjustment { plots: List<AdjustedPlot>, places: Places }
 
+// Why the ground is judged by fewer checks than the map has, or by none.
+pub type Shortfall = too_few_plots(Variety) | no_checks
+
+pub Shortfall is Shown {
+  fn text(self) -> Text {
+    match self {
+      :too_few_plots(variety) =>
+        "check {variety} has fewer than two measured plots, so it adjusts nothing"
+      :no_checks => "no checks to adjust by, so plain means are ranked"
+    }
+  }
+}
+
 pub fn adjust(field: Field, readings: [Reading], wanted: Wanted) -> Adjustment {
   places = amounts.mean_places(amounts.most_places(readings.filter_map(reading => reading.value)))
   checks = surpluses(field, readings, places)
@@ -46,6 +59,14 @@ fn surplus_over(value: Measurement, own: [Measurement], places: Places) -> Amoun
   require own.size > 0
 
   amounts.rounded_mean(own.map(other => value - other), places)
+}
+
+pub fn find_shortfalls(field: Field, readings: [Reading]) -> List<Shortfall> {
+  measured = check_measurements(field, readings)
+  unused = measured.keys().filter(variety => measured[variety].size < plots_needed).sorted()
+  var shortfalls = unused.map(variety => Shortfall.too_few_plots(variety))
+  if unused.size == measured.size { shortfalls.push(:no_checks) }
+  shortfalls
 }
 
 // Has every check variety that's on the map, even if all of its plots were lost.

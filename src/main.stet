@@ -167,8 +167,11 @@ fn rank(map: cli.File, measurements: cli.File, options: RankOptions) -> Output {
   taken = read_typed(measurements, text => readings.parse(text, plots))
   adjustment = ground.adjust(field, taken, options.nearest)
   standings = ranking.rank(field, adjustment, options.best)
-  sheet = sheets.ranks(field, adjustment, standings, options.format)
-  Output { sheet, warnings: map_warnings(drawn) }
+  shortfalls = ground.find_shortfalls(field, taken)
+  Output {
+    sheet: sheets.ranks(field, adjustment, standings, options.format),
+    warnings: map_warnings(drawn) + shortfalls.map(shortfall => "{shortfall}"),
+  }
 }
 
 fn run(command: Command) -> Output {

@@ -1,8 +1,9 @@
 // These tests run the real main on a simulated machine.
 import server/scenarios { CommandResult, run_command, start_command, write_file }
+import ./by_hand { Harvested, Trial }
 import ./field { Field, Plot }
 import ./on_foot { walk_on_foot }
-import ./sketches { Drawn, Sketch }
+import ./sketches { Drawn, FewVarieties, Sketch }
 
 const small_map = """
   checks: 90
@@ -423,6 +424,65 @@ test "a ranking's grid shows the grounds and the adjusted measurements" with sce
   })
 }
 
+test "a check with one measured plot is reported, and is still ranked" with scenarios {
+  with_tool(() => {
+    result = rank_of("checks: 90 92\n90 1 92 2 92 3 90\n", "4 5 9 6 NA 8 6", "--nearest 1")
+    expect result
+      == warned(["check 92 has fewer than two measured plots, so it adjusts nothing"], """
+        rank,variety,check,measured,lost,mean,adjusted,vs_checks
+        1,92,yes,1,1,9.0,10.0,2.5
+        2,3,no,1,0,8.0,7.0,-0.5
+        3,1,no,1,0,5.0,6.0,-1.5
+        3,2,no,1,0,6.0,6.0,-1.5
+        5,90,yes,2,0,5.0,5.0,-2.5
+        """)
+  })
+}
+
+test "with no checks, plain means are ranked and that's reported" with scenarios {
+  with_tool(() => {
+    result = rank_of("[1 2 3]\n[2 2 1]\n", "4.1 5.0 4.4 4.6 5.1 5.1")
+    warnings = [
+      "variety 2 is in repeat 2 more than once: row 2 column 1, row 2 column 2",
+      "variety 3 is missing from repeat 2",
+      "no checks to adjust by, so plain means are ranked",
+    ]
+    expect result == warned(warnings, """
+      rank,variety,check,measured,lost,mean,adjusted,vs_checks
+      1,2,no,3,0,5.07,5.07,NA
+      2,3,no,1,0,4.40,4.40,NA
+      3,1,no,2,0,4.35,4.35,NA
+      """)
+  })
+}
+
+test "rank reports the map, then its unused checks in rising order, in every format"
+    with scenarios {
+  with_tool(() => {
+    map = "checks: 10 9 8\n[10 1 9] [9 1 1]"
+    result = rank_of(map, "4 5 NA NA 6 7", "--format {each(sheets.Format.all).name}")
+    expect result.exit_code == 1 and result.stdout != ""
+    expect result.stderr.lines() == [
+      "fieldbook: check 8 is declared but isn't on the map",
+      "fieldbook: variety 1 is in repeat 2 more than once: row 1 column 5, row 1 column 6",
+      "fieldbook: check 9 has fewer than two measured plots, so it adjusts nothing",
+      "fieldbook: check 10 has fewer than two measured plots, so it adjusts nothing",
+      "fieldbook: no checks to adjust by, so plain means are ranked",
+    ]
+  })
+}
+
+test "a field that was wholly lost is still listed" with scenarios {
+  with_tool(() => {
+    warning = "no checks to adjust by, so plain means are ranked"
+    expect rank_of("2 1", "NA NA") == warned([warning], """
+      rank,variety,check,measured,lost,mean,adjusted,vs_checks
+      NA,1,no,0,1,NA,NA,NA
+      NA,2,no,0,1,NA,NA,NA
+      """)
+  })
+}
+
 test "rank refuses what compare does" with scenarios {
   with_tool(() => {
     expect rank_of("checks: 9\n9 1 | 2 9\n", "4 5 6 7 8")
@@ -644,6 +704,98 @@ test "a book is written, filled in and mapped back, with its slips and faults re
   })
 }
 
+// Measurements in tenths, which are used over again if there are more plots. None is a lost plot.
+type Harvest = [i8?; 11]
+
+// The means have one place if every measurement is whole, and otherwise two.
+fn trial_of(walked: [Plot], checks: Set<u64>, harvest: Harvest, wanted: Int) -> Trial {
+  tenths = List.filled_by(walked.size, i => harvest[i % harvest.size].map(value => Int(value)))
+  (places, scale) = if tenths.all(value => (value else 0) % 10 == 0) { (1, 1) } else { (2, 10) }
+  plots = List.filled_by(walked.size, i => Harvested {
+    plot: walked[i],
+    value: tenths[i].map(value => value * scale),
+  })
+
+  Trial { plots, checks: checks.keys(), places, wanted }
+}
+
+fn measurements_of(trial: Trial) -> Text {
+  trial.plots.map(each => trial.shown(each.value)).join(" ")
+}
+
+test "rank matches a slow model" (
+  sketch: Sketch,
+  more_checks: [FewVarieties?; 2],
+  harvest: Harvest,
+  route: walk.Route,
+  wanted: FewChecks,
+  best: ranking.Best,
+) with scenarios {
+  if not sketch.has_plot() { return }
+  var drawn = sketch.draw()
+  for check in more_checks.filter_map(check => check) {
+    drawn.text += "\nchecks: {check}"
+    drawn.field.checks.add(check)
+  }
+
+  walked = expected_walk(drawn.field, route)
+  trial = trial_of(walked, drawn.field.checks, harvest, wanted)
+  reports = expected_slips(drawn, walked) + expected_faults(drawn.field, walked) + trial.reports()
+  with_tool(() => {
+    write_file("drawn", drawn.text)
+    write_file("values", measurements_of(trial))
+    command = "rank drawn values {flags(route)} --nearest {wanted} --best {best.name}"
+    expect run_command(command) == CommandResult {
+      exit_code: if reports == "" { 0 } else { 1 },
+      stdout: trial.ranking(best is :low),
+      stderr: reports,
+    }
+
+    // Each drawing has a title and headings above its rows, and each row starts with its number.
+    grids = run_command("{command} --format grid").stdout
+    (grounds, some(adjusted)) = grids.cut_text("\n\n") else panic("there are two drawings")
+    for harvested in trial.plots {
+      plot = harvested.plot
+      star = if trial.checks.has(plot.variety) { "*" } else { "" }
+      expect grounds.lines()[plot.at.row + 1].words().list()[plot.at.column]
+        == trial.shown(trial.ground(plot)) + star
+      expect adjusted.lines()[plot.at.row + 1].words().list()[plot.at.column]
+        == trial.shown(trial.adjusted(harvested)) + star
+    }
+  })
+}
+
+// The variety and `adjusted` on each line of a ranking, apart from check 0's.
+fn others_adjusted(ranked: Str) -> List<Text> {
+  rows = ranked.lines()[1..].map(line => line.split(',').list())
+  rows.filter(cells => cells[1] != "0").map(cells => "{cells[1]} {cells[6]}")
+}
+
+test "making a check better or worse moves no other variety" (
+  sketch: Sketch,
+  harvest: Harvest,
+  wanted: FewChecks,
+  added: i16,
+) with scenarios {
+  if not sketch.has_plot() { return }
+  drawn = sketch.draw()
+  walked = expected_walk(drawn.field, walk.Route { start: :top_left, along: :rows })
+  trial = trial_of(walked, drawn.field.checks, harvest, wanted)
+  var shifted = copy trial
+  for edit harvested in shifted.plots {
+    if harvested.plot.variety == 0 and harvested.value is some(value) {
+      harvested.value = value + Int(added) * Int(10).pow(trial.places)
+    }
+  }
+
+  with_tool(() => {
+    map = drawn.text + "\nchecks: 0 1"
+    before = rank_of(map, measurements_of(trial), "--nearest {wanted}")
+    after = rank_of(map, measurements_of(shifted), "--nearest {wanted}")
+    expect others_adjusted(after.stdout) == others_adjusted(before.stdout)
+  })
+}
+
 // A spreadsheet's row of three filled cells and an empty one. Each row has as many, so it's
 // accepted.
 data PastedRow { filled: [u8?; 3], empty_at: CellIndex, blank: Blank, is_padded: Bool }
@@ -717,9 +869,11 @@ test "damaged input is used or refused, and never crashes" (
       write_file("book", damaged(book, position, new_byte))
     }
 
-    result = run_command("compare map book --from top-left --format {format.name}")
-    expect 0 <= result.exit_code <= 2
-    expect result.stdout.is_empty() == (result.exit_code == 2)
-    expect result.stderr.is_empty() == (result.exit_code == 0)
+    for command in ["compare", "rank"] {
+      result = run_command("{command} map book --from top-left --format {format.name}")
+      expect 0 <= result.exit_code <= 2
+      expect result.stdout.is_empty() == (result.exit_code == 2)
+      expect result.stderr.is_empty() == (result.exit_code == 0)
+    }
   })
 }
