@@ -25,6 +25,17 @@ awk -F, 'NR == 1 { print; next } { print $0 ($6 == "yes" ? 50 : $5) }' book > fi
 "$PROGRAM" compare map filled --from bottom-right --along columns > results
 [ "$(awk -F, 'NR > 1 && $9 == ($6 == "yes" ? 0 : $5 - 50)' results | wc -l)" -eq 40000 ]
 
+# The ground is even, so the varieties come by falling number, and the check ties with variety 50.
+"$PROGRAM" rank map filled --from bottom-right --along columns > ranks
+awk 'BEGIN {
+  print "rank,variety,check,measured,lost,mean,adjusted,vs_checks"
+  for (variety = 9000; variety >= 1; variety--) {
+    rank = 9001 - variety + (variety < 50)
+    if (variety == 50) printf "%d,0,yes,4000,0,50.0,50.0,0.0\n", rank
+    printf "%d,%d,no,4,0,%d.0,%d.0,%d.0\n", rank, variety, variety, variety, variety - 50
+  }
+}' | cmp - ranks
+
 # One measurement too many is noticed at this size too, in a book and in a list.
 tail -n 1 filled | cat filled - > long-book
 sed 1d long-book | cut -d, -f7 > long-list
