@@ -63,6 +63,14 @@ fn last_place(places: Places) -> Int {
   Int(10).pow(Amount.places - places)
 }
 
+// An exact share of a total, rounded as a mean is. The total and the result are in units.
+pub spec fn rounded_share(total: Int, count: Int, places: Places) -> Int {
+  if count <= 0 { return 0 }
+  step = last_place(places)
+  steps = (2 * total.abs() + step * count) / (2 * (step * count))
+  if total < 0 { -steps * step } else { steps * step }
+}
+
 // A mean that's halfway between two choices is rounded away from zero, as a spreadsheet would.
 pub fn rounded_mean(values: [Amount], places: Places) -> Amount {
   require values.size > 0
@@ -78,6 +86,8 @@ pub fn rounded_mean(values: [Amount], places: Places) -> Amount {
   claim if 2 * (result.units * values.size - sum).abs() == last_place(places) * values.size {
     (result.units * values.size).abs() > sum.abs()
   }
+
+  claim result.units == rounded_share(sum, values.size, places)
 
   step = last_place(places)
   total = values.sum(value => i128(value.units))

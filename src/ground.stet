@@ -1,7 +1,7 @@
 // Allows for the ground, which is judged by how the checks near a plot did against their own means.
 import ./amounts { Amount, Measurement, Places }
 import ./field { Field, Variety }
-import ./nearest { Check, Wanted }
+import ./nearest { Check, Wanted, is_in_walking_order }
 import ./readings { Reading }
 
 // A check variety with fewer measured plots than this says nothing of the ground.
@@ -26,7 +26,39 @@ pub Shortfall is Shown {
   }
 }
 
+spec fn measurements_of(readings: [Reading], variety: Variety) -> [Measurement] {
+  readings.filter(reading => reading.plot.variety == variety).filter_map(reading => reading.value)
+}
+
+spec fn has_surplus(field: Field, readings: [Reading], reading: Reading) -> Bool {
+  field.checks.has(reading.plot.variety)
+    and reading.value is not none
+    and measurements_of(readings, reading.plot.variety).size >= 2
+}
+
+// Whether this is the value less the exact mean of `own`, rounded once.
+spec fn is_surplus(
+  surplus: Amount,
+  value: Measurement,
+  own: [Measurement],
+  places: Places,
+) -> Bool {
+  excess = value.units * own.size - own.sum(other => other.units)
+  surplus.units == amounts.rounded_share(excess, own.size, places)
+}
+
 pub fn adjust(field: Field, readings: [Reading], wanted: Wanted) -> Adjustment {
+  // Every plot keeps its own measurement, and is adjusted by the surpluses of this same field.
+  claim result.plots.map(plot => plot.reading) == readings
+  claim every i, plot in result.plots {
+    plot
+      == adjust_plot(readings[i], surpluses(field, readings, result.places), wanted, result.places)
+  }
+
+  // Means get one more place than the finest measurement needs, up to 9.
+  claim result.places
+    == min(amounts.most_places(readings.filter_map(reading => reading.value)) + 1, 9)
+
   places = amounts.mean_places(amounts.most_places(readings.filter_map(reading => reading.value)))
   checks = surpluses(field, readings, places)
   plots = readings.map(reading => adjust_plot(reading, checks, wanted, places))
@@ -34,6 +66,20 @@ pub fn adjust(field: Field, readings: [Reading], wanted: Wanted) -> Adjustment {
 }
 
 fn adjust_plot(reading: Reading, checks: [Check], wanted: Wanted, places: Places) -> AdjustedPlot {
+  claim result.reading == reading
+
+  // The ground is the mean of the nearest surpluses, or 0 if there are none.
+  spec used =
+    checks.filter(check => nearest.is_among_nearest(check, checks, reading.plot.at, wanted))
+  claim result.ground.units
+    == amounts.rounded_share(used.sum(check => check.value.units), used.size, places)
+
+  claim if reading.value is some(value) {
+    result.adjusted is some(adjusted) and adjusted + result.ground == value
+  } else {
+    result.adjusted is none
+  }
+
   near = nearest.checks_near(reading.plot.at, checks, wanted).map(check => check.value)
   ground: Amount = if near.is_empty() { 0 } else { amounts.rounded_mean(near, places) }
   AdjustedPlot { reading, ground, adjusted: reading.value.map(value => value - ground) }
@@ -41,6 +87,19 @@ fn adjust_plot(reading: Reading, checks: [Check], wanted: Wanted, places: Places
 
 // Lists the plots that have a surplus, in walking order, each with that surplus as its value.
 fn surpluses(field: Field, readings: [Reading], places: Places) -> List<Check> {
+  // Each is a measured plot of a check variety that has two, set against that variety's own mean.
+  claim every check in result {
+    1 <= check.number <= readings.size
+      and is_surplus_for(field, readings, check, readings[check.number - 1], places)
+  }
+
+  // None is overlooked, or listed twice.
+  claim every i, reading in readings {
+    if has_surplus(field, readings, reading) { result.any(check => check.number == i + 1) }
+  }
+
+  claim is_in_walking_order(result)
+
   measured = check_measurements(field, readings)
   var checks = List<Check>()
   for index, reading in readings {
@@ -54,25 +113,87 @@ fn surpluses(field: Field, readings: [Reading], places: Places) -> List<Check> {
   checks
 }
 
+spec fn is_surplus_for(
+  field: Field,
+  readings: [Reading],
+  check: Check,
+  reading: Reading,
+  places: Places,
+) -> Bool {
+  has_surplus(field, readings, reading)
+    and check.at == reading.plot.at
+    and reading.value is some(value)
+    and is_surplus(check.value, value, measurements_of(readings, reading.plot.variety), places)
+}
+
 // A value less an exact mean is the mean of its differences, so this rounds only once.
 fn surplus_over(value: Measurement, own: [Measurement], places: Places) -> Amount {
   require own.size > 0
+  claim is_surplus(result, value, own, places)
 
   amounts.rounded_mean(own.map(other => value - other), places)
 }
 
 pub fn find_shortfalls(field: Field, readings: [Reading]) -> List<Shortfall> {
+  // Just those check varieties on the map are reported that have fewer than two measured plots.
+  claim every variety: Variety {
+    result.has(:too_few_plots(variety))
+      == (is_check_on_map(field, readings, variety) and measurements_of(readings, variety).size < 2)
+  }
+
+  // The means are said to be plain if, and only if, no plot has a surplus.
+  claim result.has(:no_checks)
+    == every reading in readings { not has_surplus(field, readings, reading) }
+
   measured = check_measurements(field, readings)
-  unused = measured.keys().filter(variety => measured[variety].size < plots_needed).sorted()
+  unused = short_checks(measured)
   var shortfalls = unused.map(variety => Shortfall.too_few_plots(variety))
-  if unused.size == measured.size { shortfalls.push(:no_checks) }
+  prove every variety: Variety {
+    shortfalls.has(:too_few_plots(variety)) == unused.has(variety)
+  }
+
+  if measured.all((_, own) => own.size < plots_needed) { shortfalls.push(:no_checks) }
   shortfalls
+}
+
+fn short_checks(measured: Map<Variety, List<Measurement>>) -> List<Variety> {
+  claim every variety: Variety {
+    result.has(variety) == (measured.get(variety) is some(own) and own.size < 2)
+  }
+
+  claim every i in 1..result.size { result[i - 1] < result[i] }
+
+  measured.keys().filter(variety => measured[variety].size < plots_needed).sorted()
+}
+
+spec fn is_check_on_map(field: Field, readings: [Reading], variety: Variety) -> Bool {
+  field.checks.has(variety) and readings.any(reading => reading.plot.variety == variety)
 }
 
 // Has every check variety that's on the map, even if all of its plots were lost.
 fn check_measurements(field: Field, readings: [Reading]) -> Map<Variety, List<Measurement>> {
+  claim every variety: Variety {
+    result.has(variety) == is_check_on_map(field, readings, variety)
+  }
+
+  claim every variety: Variety {
+    if field.checks.has(variety) {
+      (result.get(variety) else []) == measurements_of(readings, variety)
+    }
+  }
+
   var measured = Map<Variety, List<Measurement>>()
-  for reading in readings {
+  for index, reading in readings {
+    invariant every variety: Variety {
+      measured.has(variety) == is_check_on_map(field, readings[..index], variety)
+    }
+
+    invariant every variety: Variety {
+      if field.checks.has(variety) {
+        (measured.get(variety) else []) == measurements_of(readings[..index], variety)
+      }
+    }
+
     if not field.is_check(reading.plot) { continue }
     edit own = measured.get_or_insert(reading.plot.variety, [])
     if reading.value is some(value) { own.push(value) }
