@@ -76,6 +76,12 @@ spec fn warns_of(warnings: [Text], map: FieldMap) -> Bool {
     }
 }
 
+spec fn warns_last_of(warnings: [Text], map: FieldMap, shortfalls: [ground.Shortfall]) -> Bool {
+  earlier = slips.find_slips(map).size + repeats.find_faults(map.field).size
+  warnings.size == earlier + shortfalls.size
+    and every i, shortfall in shortfalls { warnings.get(earlier + i) == "{shortfall}" }
+}
+
 fn map_warnings(map: FieldMap) -> List<Text> {
   slips.find_slips(map).map(slip => "{slip}")
     + repeats.find_faults(map.field).map(fault => "{fault}")
@@ -161,6 +167,43 @@ fn compare(map: cli.File, measurements: cli.File, options: CompareOptions) -> Ou
 }
 
 fn rank(map: cli.File, measurements: cli.File, options: RankOptions) -> Output {
+  spec route = walk.Route { start: options.start, along: options.along }
+
+  // The map is all that its file holds.
+  claim before field_map.parse(text) {
+    any io.read(from, _) returned bytes { from == map.path() and text == typed.decode(bytes) }
+  }
+
+  // The measurements are all that their file holds.
+  claim before readings.parse(text, _) {
+    any io.read(from, _) returned bytes {
+      from == measurements.path() and text == typed.decode(bytes)
+    }
+  }
+
+  // What's laid out is the ranking that was asked for, of the measurements accepted for that walk.
+  claim before sheets.ranks(shown, workings, ranked, _) {
+    last field_map.parse returned parsed
+      and identical(parsed.field, shown)
+      and any readings.parse(_, walked) returned accepted {
+        walked == walk.plots_in_order(shown, route)
+          and workings == ground.adjust(shown, accepted, options.nearest)
+          and ranked == ranking.rank(shown, workings, options.best)
+      }
+  }
+
+  // Each of that map's slips and faults gets a warning.
+  claim if succeeds {
+    last field_map.parse returned parsed and warns_of(result.warnings, parsed)
+  }
+
+  // The checks' shortfalls follow them, and there's no other warning.
+  claim if succeeds {
+    last field_map.parse returned parsed
+      and last readings.parse returned accepted
+      and warns_last_of(result.warnings, parsed, ground.find_shortfalls(parsed.field, accepted))
+  }
+
   drawn = read_typed(map, field_map.parse)
   field = drawn.field
   plots = walk.plots_in_order(field, walk.Route { start: options.start, along: options.along })
