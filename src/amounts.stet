@@ -26,6 +26,9 @@ pub fn most_places(values: [Measurement]) -> Places {
   // They're enough for every value, and one fewer wouldn't be.
   claim every value in values { is_exact_to(value, result) }
   claim result == 0 or any value in values { not is_exact_to(value, result - 1) }
+  claim every places: Places {
+    (every value in values { is_exact_to(value, places) }) == (places >= result)
+  }
 
   values.map(value => places_needed(value)).max() else 0
 }

@@ -1,4 +1,6 @@
 // Allows for the ground, which is judged by how the checks near a plot did against their own means.
+part proofs/ground
+
 import ./amounts { Amount, Measurement, Places }
 import ./field { Field, Variety }
 import ./nearest { Check, Wanted, is_in_walking_order }

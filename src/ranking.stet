@@ -4,6 +4,8 @@ part proofs/ranking
 import ./amounts { Amount, Places }
 import ./field { Field, Variety }
 import ./ground { AdjustedPlot, Adjustment }
+import ./nearest { Wanted }
+import ./readings { Reading }
 
 pub type Best = high | low
 
@@ -109,6 +111,35 @@ pub fn rank(field: Field, adjustment: Adjustment, best: Best) -> List<Standing> 
   }
 
   standings
+}
+
+// How good a check is never favours its neighbours or harms them.
+pub proof fn a_better_check_moves_no_other_variety(
+  field: Field,
+  before: [Reading],
+  after: [Reading],
+  check: Variety,
+  whole: Int,
+  wanted: Wanted,
+  best: Best,
+) {
+  require ground.is_shifted(before, after, check, whole)
+  claim every was in rank(field, ground.adjust(field, before, wanted), best) {
+    every now in rank(field, ground.adjust(field, after, wanted), best) {
+      if now.tally.variety == was.tally.variety and was.tally.variety != check {
+        now.tally.adjusted == was.tally.adjusted
+      }
+    }
+  } by {
+    ground.other_plots_stay(field, before, after, check, whole, wanted)
+    if was.tally.variety != check {
+      own_plots_stay(
+        ground.adjust(field, before, wanted).plots,
+        ground.adjust(field, after, wanted).plots,
+        was.tally.variety,
+      )
+    }
+  }
 }
 
 fn tally_varieties(adjustment: Adjustment) -> List<Tally> {

@@ -22,3 +22,18 @@ proof fn fewer_beat_the_better(tallies: [Tally], better: Tally, worse: Tally, be
     fewer_beat_the_better(tallies[..tallies.size - 1], better, worse, best)
   }
 }
+
+proof fn own_plots_stay(before: [AdjustedPlot], after: [AdjustedPlot], variety: Variety) {
+  require after.size == before.size
+  require every i, plot in before {
+    after[i] == plot
+      or (plot.reading.plot.variety != variety and after[i].reading.plot.variety != variety)
+  }
+
+  claim after.filter(plot => plot.reading.plot.variety == variety)
+    == before.filter(plot => plot.reading.plot.variety == variety)
+
+  if before.size > 0 {
+    own_plots_stay(before[..before.size - 1], after[..before.size - 1], variety)
+  }
+}
