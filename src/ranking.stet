@@ -212,7 +212,6 @@ fn rank_among(tally: Tally, ordered: [Tally], best: Best) -> Int? {
   ahead = ordered.partition_point(other => other.order(best) < tally.order(best))
   prove every i in 0..ahead { is_better(ordered[i], tally, best) }
   prove every i in ahead..ordered.size { not is_better(ordered[i], tally, best) }
-  proof better_ones_come_first(ordered, tally, best, ahead)
   1 + ahead
 }
 

@@ -13,6 +13,7 @@ pub spec fn is_shifted(before: [Reading], after: [Reading], variety: Variety, wh
   }
 }
 
+// The variety's mean moves with its measurements, so no surplus changes, and nor does any ground.
 pub proof fn other_plots_stay(
   field: Field,
   before: [Reading],
@@ -72,6 +73,7 @@ proof fn exactness_stays(
   last = before.size - 1
   exactness_stays(before[..last], after[..last], check, whole, places)
   if before[last].value is some(value) and after[last].value is some(raised) {
+    // A whole number adds no decimal places.
     prove amounts.is_exact_to(value, places) == amounts.is_exact_to(raised, places) by {
       cases places
     }
