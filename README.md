@@ -1,18 +1,21 @@
 # fieldbook
 
 Reads a wheat trial's typed field map, and writes a field book in back-and-forth walking order.
-Given measurements taken in that order, it shows each plot's difference from its nearest checks.
+Given measurements taken in that order, it shows each plot's difference from its nearest checks,
+and ranks the varieties, allowing for the ground.
 
 Build it with `stet build -o out/fieldbook`, and then:
 
     out/fieldbook book examples/nursery.map --from bottom-left > book.csv
     out/fieldbook compare examples/nursery.map examples/yields.txt --from bottom-left --format grid
+    out/fieldbook rank examples/nursery.map examples/yields.txt --from bottom-left --format table
 
 | Option | Meaning |
 |-|-|
 | `--from CORNER` | Where the walk starts: `top-left`, `top-right`, `bottom-left` or `bottom-right`. Required. |
 | `--along columns` | Walk up and down the columns, in place of along the rows. |
-| `--nearest N` | For `compare`, how many check plots to average. The default is 3. |
+| `--nearest N` | For `compare` and `rank`, how many check plots to average. The default is 3. |
+| `--best low` | For `rank`, put the lowest first, as for disease scores. The default is `high`. |
 | `--format F` | `csv` (the default), `table` to read or print, or `grid` for the shape of the field. |
 
 It exits with 0 if all is well, 1 if it wrote its output but reported something on standard error,
@@ -47,7 +50,7 @@ as with `| head`, ends it with 141.
       [A: 3 4] | [B: 2 3]
 
 ### Slips that are reported
-Both commands report these on standard error, in this order and before any faults in the repeats.
+Every command reports these on standard error, in this order and before any faults in the repeats.
 A report changes nothing on standard output, and the exit code is 1.
 
 - **A row that starts with `#`.** It's a comment, so its plots are left out. Each comment is
@@ -87,6 +90,42 @@ A check is compared with the checks around it, and never with itself.
 Distance is a straight line on the map, where every cell is a square and a path is one cell wide.
 No allowance is made for long, narrow plots.
 
+## The ranking
+Averaging `difference` misleads, since a variety beside a good check looks worse than one beside a
+poor check. So `rank` judges the ground by how each check did against its own variety's mean. It
+reads and refuses its files just as `compare` does.
+
+1. If a check variety has at least two measured plots, each has a *surplus*: its measurement less
+   the exact mean of that variety's measurements.
+2. A plot's *ground* is the mean surplus of the nearest plots that have one. They're chosen as in
+   `compare`, with ties, and never the plot itself. If no plot has a surplus, every ground is 0.
+3. A plot's *adjusted measurement* is its measurement less its ground. Checks are adjusted too.
+
+Each surplus, ground and mean, except the exact one in step 1, is rounded like `check_mean`, and
+later steps use the rounded value.
+
+**Each check variety must be spread over the field,** or good ground is mistaken for a good check.
+If all of a check's plots are in one rich corner, their surpluses average 0, so that corner is taken
+for ordinary ground and its varieties keep their advantage. Nothing reports this.
+
+As `csv` or `table`, there's a line for each variety on the map, checks included:
+
+| Column | Meaning |
+|-|-|
+| `rank` | The best `adjusted` is first. Ties share a rank, as in 1, 2, 2, 4, and go by rising number. |
+| `variety`, `check` | The variety's number, and whether it's a declared check. |
+| `measured`, `lost` | How many of its plots have a number, and how many NA. Every plot counts alike, even if it's doubled in a repeat or outside the brackets. |
+| `mean`, `adjusted` | The mean of its measurements, and of its adjusted measurements. A lost plot is in neither. |
+| `vs_checks` | `adjusted` less the mean `adjusted` of all check varieties that have one, each counted once. It's NA if none has. `--best low` doesn't change its sign. |
+
+Varieties with no measured plot come last, by rising number, with NA for the rank and the last three
+columns. `--format grid` shows the workings instead: each plot's ground, and then its adjusted
+measurement. A lost plot has a ground, and NA as its adjusted measurement.
+
+After the map's reports, `rank` reports each check variety on the map that has fewer than two
+measured plots, in rising order. Then, if no check has two, it reports that plain means are ranked.
+The output is still written, and the exit code is 1.
+
 ## What's proved, and what's tested
 These are proved for every input, apart from what follows "Only tested".
 
@@ -115,16 +154,25 @@ These are proved for every input, apart from what follows "Only tested".
   once, and never with itself. Their mean is rounded to one more place than the finest measurement
   needs, up to 9, with a half going away from zero. The difference is the measurement less that
   mean. Only tested: the report of plots that have no check.
-- **The commands.** Both read the whole of their files, use the walk that `--from` and `--along` ask
-  for, and make a warning for each slip and then for each fault in a repeat. `book` makes no other.
-  `compare` lays out results only for measurements that were accepted for that walk. Only tested:
-  reading the command line, the files' encoding and line endings, everything that's printed, and the
-  exit codes.
+- **The ground.** Just the measured plots of check varieties that have two get a surplus. Each
+  surplus, ground and adjusted measurement is as the three steps say, rounding included. Just the
+  checks on the map that have fewer than two are reported, and the means are called plain if, and
+  only if, no plot has a surplus. Only tested: those reports' order and wording, and that none is
+  repeated.
+- **The ranking.** Every variety on the map is listed exactly once, and its counts and means are of
+  all its own plots and no others. The order, the ranks and `vs_checks` are as given above, and no
+  variety ranks ahead of one with a better `adjusted`. Adding the same whole number to every
+  measurement of one check variety changes no other variety's `adjusted`.
+- **The commands.** All three read the whole of their files, use the walk that `--from` and
+  `--along` ask for, and make a warning for each slip and then for each fault in a repeat. `book`
+  makes no other, and `rank` adds just those about its checks. `compare` and `rank` lay out results
+  only for measurements that were accepted for that walk. Only tested: reading the command line, the
+  files' encoding and line endings, everything that's printed, and the exit codes.
 
 Generated tests cover maps with brackets, names, paths, comments and any kind of line break, maps
 pasted with empty cells, books whose rows were moved, dropped or added, books with extra columns and
-blank rows, and both commands against slow models, from every corner and along rows and columns. A
-script runs a field of 40,000 plots.
+blank rows, and all three commands against slow models, from every corner and along rows and
+columns. A script runs a field of 40,000 plots.
 
 The proofs don't rule out a crash. Overflow, indexes, and that no digit is dropped when a number is
 printed, are checked at run time.
