@@ -54,6 +54,12 @@ fn reach_of(at: Position, checks: [Check], wanted: Wanted) -> Int? {
   prove others.count(check => exact_square_distance(check.at, at) <= reach)
     == count_nearer(checks, at, reach + 1)
   prove count_nearer(checks, at, reach + 1) >= min(wanted, others.size)
+
+  // If there are too few checks, the reach takes in them all.
+  prove if wanted > others.size {
+    every check in others { exact_square_distance(check.at, at) <= reach }
+  }
+
   prove every check in checks {
     is_among_nearest(check, checks, at, wanted)
       == (check.at != at and exact_square_distance(check.at, at) <= reach)
