@@ -58,6 +58,8 @@ fn reach_of(at: Position, checks: [Check], wanted: Wanted) -> Int? {
   // If there are too few checks, the reach takes in them all.
   prove if wanted > others.size {
     every check in others { exact_square_distance(check.at, at) <= reach }
+  } by {
+    all_lie_within(others, at, reach)
   }
 
   prove every check in checks {
@@ -69,6 +71,12 @@ fn reach_of(at: Position, checks: [Check], wanted: Wanted) -> Int? {
   }
 
   reach
+}
+
+proof fn all_lie_within(checks: [Check], at: Position, reach: Int) {
+  claim if checks.count(check => exact_square_distance(check.at, at) <= reach) >= checks.size {
+    every check in checks { exact_square_distance(check.at, at) <= reach }
+  }
 }
 
 proof fn more_lie_further_out(checks: [Check], at: Position, near: Int, far: Int) {
