@@ -1,7 +1,11 @@
 # Notes
 
 ## Open questions
-None.
+- Should a sheet be refused if its `plot` numbers disagree with its own `row`, `column` or `variety`?
+  The ticket on plot numbers says to take any sheet with `plot` and `measurement`. But a book that's
+  read from the wrong corner would then give its measurements to the wrong plots, against rule 3.
+  So it's still refused. The cost is that a logger's own numbering, under one of those three
+  headings, is refused too until that heading is changed.
 
 ## Rules that must always hold
 1. Every planted plot is in the walk exactly once, at its place on the map, and no path or ditch is.
@@ -17,6 +21,8 @@ None.
    variety. No variety ranks ahead of one with a better `adjusted`.
 10. How good a check is never favours its neighbours or harms them: adding the same whole number to
     every measurement of one check variety changes no other variety's `adjusted`.
+11. Shuffling the rows under a sheet's `plot` heading never changes whether it's accepted, or any
+    result.
 
 ## Other rules
 - A variety is a whole number below 2^64, and 007 is the same variety as 7.
@@ -30,10 +36,13 @@ None.
 - A measurement has at most 9 digits on each side of its decimal point, so that sums are exact. A
   longer one is refused and not rounded, and so is a decimal comma. Zeros that only pad it don't
   count, and it may have an exponent, as in 1.5e3.
-- An empty measurement cell in a book is refused, since it may have been overlooked.
-- A book may be saved with commas, semicolons, tabs or bars. Its first row that isn't blank has the
-  headings, with `row`, `column`, `variety` and `measurement` once each. Other columns are ignored.
-- A row of a book that has more or fewer cells than the headings is refused, unless it's blank. So
+- An empty measurement cell in a sheet is refused, since it may have been overlooked.
+- A sheet may be saved with commas, semicolons, tabs or bars. Its first row that isn't blank has the
+  headings. It needs `measurement`, and either `plot` or all of `row`, `column` and `variety`. None
+  of those five may come twice. Other columns are ignored.
+- Under a `plot` heading, a row too many is refused for its number, which has to be repeated or
+  outside the walk, and not for the count.
+- A row of a sheet that has more or fewer cells than the headings is refused, unless it's blank. So
   is a quotation mark in a cell that isn't quoted.
 - Means, differences, surpluses and grounds have one more decimal place than the finest measurement
   needs, up to 9. A half is rounded away from zero.
