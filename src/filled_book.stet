@@ -1,17 +1,27 @@
-// Takes the measurements out of a field book that has been filled in, and saved as CSV.
+// Takes the measurements out of a field book that has been filled in, and saved as CSV. A book is
+// numbered if it has a `plot` heading, and then it may be any sheet, such as a logger's.
 import csv
 import unicode
 import ./field { Plot }
 import ./typed { Mistake }
 
-// One row of the book. The measurement hasn't been parsed.
-pub data Entry { line: Int, row: Text, column: Text, variety: Text, measurement: Text }
+// One row of the book. No cell has been parsed, and one is none if the book has no such column.
+pub data Entry {
+  line: Int,
+  plot: Text?,
+  row: Text?,
+  column: Text?,
+  variety: Text?,
+  measurement: Text,
+}
 
-const needed_headings: List<Text> = ["row", "column", "variety", "measurement"]
+const known_headings: List<Text> = ["plot", "row", "column", "variety", "measurement"]
 const separators: List<csv.Separator> = [',', ';', '\t', '|']
 
-// A book has this word among its headings, and no list of numbers has it anywhere.
-pub fn is_book(text: Str) -> Bool { text.lower_ascii().contains("variety") }
+// A book that isn't numbered has this word among its headings, and no list has it anywhere.
+pub fn is_book(text: Str) -> Bool { is_numbered(text) or text.lower_ascii().contains("variety") }
+
+pub fn is_numbered(text: Str) -> Bool { headings_with(text, separator_of(text)).has("plot") }
 
 pub fn entries(text: Str) -> List<Entry> {
   read_entries(text) catch csv.ParseError(e) {
@@ -22,10 +32,11 @@ pub fn entries(text: Str) -> List<Entry> {
 fn read_entries(text: Str) -> List<Entry> {
   var reader = csv.reader(text, separator_of(text))
   headings = read_headings(edit reader)
+  plot = index_of("plot", headings)
   row = index_of("row", headings)
   column = index_of("column", headings)
   variety = index_of("variety", headings)
-  measurement = index_of("measurement", headings)
+  measurement = index_of("measurement", headings) else panic("every book needs it")
 
   var entries = List<Entry>()
   while next_filled_row(edit reader) {
@@ -36,9 +47,10 @@ fn read_entries(text: Str) -> List<Entry> {
 
     entries.push(Entry {
       line: reader.line,
-      row: unicode.trim(reader.row[row]),
-      column: unicode.trim(reader.row[column]),
-      variety: unicode.trim(reader.row[variety]),
+      plot: cell_at(plot, reader.row),
+      row: cell_at(row, reader.row),
+      column: cell_at(column, reader.row),
+      variety: cell_at(variety, reader.row),
       measurement: unicode.trim(reader.row[measurement]),
     })
   }
@@ -46,13 +58,26 @@ fn read_entries(text: Str) -> List<Entry> {
   entries
 }
 
-// Goes by the needed headings alone, so that nothing in an extra column can mislead it.
+fn cell_at(index: Int?, cells: [Text]) -> Text? { unicode.trim(cells[try index]) }
+
+fn needed_headings(headings: [Text]) -> List<Text> {
+  if headings.has("plot") { return ["plot", "measurement"] }
+  ["row", "column", "variety", "measurement"]
+}
+
+// Goes by the known headings alone, so that nothing in an extra column can mislead it.
 fn separator_of(text: Str) -> csv.Separator {
   separators.max_by(separator => {
-    var reader = csv.reader(text, separator)
-    headings = read_headings(edit reader) catch _ { return 0 }
-    needed_headings.count(needed => headings.has(needed))
+    headings = headings_with(text, separator)
+    has_all_needed = needed_headings(headings).all(needed => headings.has(needed))
+    (has_all_needed, known_headings.count(known => headings.has(known)))
   }) else panic("there are separators")
+}
+
+// There are none if the first row can't be read with this separator.
+fn headings_with(text: Str, separator: csv.Separator) -> List<Text> {
+  var reader = csv.reader(text, separator)
+  read_headings(edit reader) catch _ { [] }
 }
 
 fn read_headings(edit reader: csv.Reader) -> List<Text> {
@@ -69,34 +94,55 @@ fn next_filled_row(edit reader: csv.Reader) -> Bool {
   false
 }
 
-fn index_of(heading: Str, headings: [Text]) -> Int {
+// Returns none if the book lacks this column, and doesn't need it.
+fn index_of(heading: Str, headings: [Text]) -> Int? {
   if headings.count(other => other == heading) > 1 {
     fail Mistake { line: none, message: "more than one column is headed \"{heading}\"" }
   }
 
-  headings.find_where(other => other == heading)
-    else fail Mistake { line: none, message: "no column is headed \"{heading}\"" }
+  index = headings.find_where(other => other == heading)
+  if index is none and needed_headings(headings).any(needed => needed == heading) {
+    fail Mistake { line: none, message: "no column is headed \"{heading}\"" }
+  }
+
+  index
 }
 
 pub spec fn Entry.is_for(self, plot: Plot) -> Bool {
-  parsed_int(@row) == plot.at.row
-    and parsed_int(@column) == plot.at.column
-    and @variety.to_u64() == plot.variety
+  (@row is some(row) and parsed_int(row) == plot.at.row)
+    and (@column is some(column) and parsed_int(column) == plot.at.column)
+    and (@variety is some(variety) and variety.to_u64() == plot.variety)
 }
 
-// This catches a book that was sorted, or was made from another corner or another map.
+// This catches a book that was made from another corner or another map, or was sorted without its
+// plot numbers.
 pub fn Entry.check_is_for(self, plot: Plot) {
   claim succeeds == @is_for(plot)
 
-  if @row.to_int() == plot.at.row
-      and @column.to_int() == plot.at.column
-      and @variety.to_u64() == plot.variety {
+  if @row?.to_int() == plot.at.row
+      and @column?.to_int() == plot.at.column
+      and @variety?.to_u64() == plot.variety {
     return
   }
 
-  fail Mistake {
+  fail @mismatch(plot)
+}
+
+pub spec fn Entry.agrees_with(self, plot: Plot) -> Bool {
+  @row is none or @column is none or @variety is none or @is_for(plot)
+}
+
+// A row's number may lead to the wrong plot, and its other cells are all that can show it.
+pub fn Entry.check_agrees_with(self, plot: Plot) {
+  claim succeeds == @agrees_with(plot)
+
+  if @row is not none and @column is not none and @variety is not none { @check_is_for(plot) }
+}
+
+fn Entry.mismatch(self, plot: Plot) -> Mistake {
+  Mistake {
     line: @line,
-    message: "the walk is at {plot.at}, variety {plot.variety}, but the book has row {@row} "
-      + "column {@column}, variety {@variety}. Check its order, the map, --from and --along",
+    message: "the walk is at {plot.at}, variety {plot.variety}, but the book has row {@row else ""} "
+      + "column {@column else ""}, variety {@variety else ""}. Check its order, the map, --from and --along",
   }
 }

@@ -1,8 +1,8 @@
-// Reads measurements that were taken in walking order, and gives each to its plot.
+// Reads measurements, in walking order or by plot number, and gives each to its plot.
 import unicode
 import ./amounts { Measurement }
 import ./field { Plot }
-import ./filled_book
+import ./filled_book { Entry }
 import ./typed { Mistake }
 
 // The value is none if the plot was lost, or couldn't be measured.
@@ -17,7 +17,8 @@ spec fn value_of(word: Str) -> Measurement? {
   if word.equals_no_case_ascii("NA") { none } else { amounts.parse_measurement(word) }
 }
 
-// The text is a plain list of measurements, or the field book with them filled in.
+// The text is a plain list of measurements, the field book with them filled in, or a sheet of them
+// with their plot numbers.
 pub fn parse(text: Str, walk: [Plot]) -> List<Reading> {
   claim if succeeds { result.map(reading => reading.plot) == walk }
 
@@ -31,9 +32,11 @@ pub fn parse(text: Str, walk: [Plot]) -> List<Reading> {
       }
   }
 
-  // A book is accepted if, and only if, its rows are the walk's plots in order, each with a number
-  // or NA. Each plot gets the one that was written on its own row.
-  claim if filled_book.is_book(text) and filled_book.entries(text) returns entries {
+  // A book with no plot numbers is accepted if, and only if, its rows are the walk's plots in
+  // order, each with a number or NA. Each plot gets the one that was written on its own row.
+  claim if filled_book.is_book(text)
+      and not filled_book.is_numbered(text)
+      and filled_book.entries(text) returns entries {
     succeeds
         == (entries.size == walk.size
           and every i, entry in entries { entry.is_for(walk[i]) and is_value(entry.measurement) })
@@ -47,9 +50,36 @@ pub fn parse(text: Str, walk: [Plot]) -> List<Reading> {
   if not filled_book.is_book(text) { return pair_up(walk, parse_list(text)) }
 
   entries = filled_book.entries(text)
+  if filled_book.is_numbered(text) { return pair_by_number(walk, entries) }
+
   readings = pair_up(walk, entries.map(entry => parse_value(entry.measurement, entry.line)))
   for index, entry in entries { entry.check_is_for(readings[index].plot) }
   readings
+}
+
+fn pair_by_number(walk: [Plot], entries: [Entry]) -> List<Reading> {
+  var values = List<Measurement?>.filled(walk.size, none)
+  var is_listed = List.filled(walk.size, false)
+  for entry in entries {
+    turn = parse_turn(entry, walk.size)
+    if is_listed[turn] {
+      fail Mistake { line: entry.line, message: "plot {turn + 1} is listed twice" }
+    }
+
+    entry.check_agrees_with(walk[turn])
+    values[turn] = parse_value(entry.measurement, entry.line)
+    is_listed[turn] = true
+  }
+
+  if entries.size != walk.size { fail wrong_count(entries.size, walk.size) }
+  pair_up(walk, values)
+}
+
+// Plot numbers count from 1, and turns in the walk from 0.
+fn parse_turn(entry: Entry, plot_count: Int) -> Int {
+  cell = entry.plot else panic("the book is numbered")
+  if cell.to_u64() is some(number) and 1 <= number <= plot_count { return Int(number) - 1 }
+  fail Mistake { line: entry.line, message: "\"{cell}\" isn't a plot in the walk" }
 }
 
 fn pair_up(walk: [Plot], values: [Measurement?]) -> List<Reading> {

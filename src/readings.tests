@@ -41,9 +41,13 @@ const book = """
   3,1,4,,9,no, 6
   """
 
+// With no `plot` heading, its rows have to be in walking order.
+const unnumbered = book.replace("plot", "turn")
+
 test "a filled-in book is read, however a spreadsheet saved it" {
-  expect outcome(book.replace(",", each(",", ";", "\t", "|"))) == "7=4.5 8=lost 9=6"
-  expect outcome("\n{book}\n,,,,,,\n\n") == "7=4.5 8=lost 9=6"
+  text = each(book, unnumbered)
+  expect outcome(text.replace(",", each(",", ";", "\t", "|"))) == "7=4.5 8=lost 9=6"
+  expect outcome("\n{text}\n,,,,,,\n\n") == "7=4.5 8=lost 9=6"
 }
 
 test "a book's columns are found by their headings" {
@@ -51,6 +55,7 @@ test "a book's columns are found by their headings" {
     "Notes,\"Measurement\",Variety,Row,Column\n\"wet, late\",1,7,1,1\n,2,8,1,3\n,3,9,1,4"
   ) == "7=1 8=2 9=3"
   expect outcome(book.replace("measurement", "yield")) == `no column is headed "measurement"`
+  expect outcome(unnumbered.replace("row", "range")) == `no column is headed "row"`
 }
 
 // The book with more columns in front, which have these headings and the same cells in every row.
@@ -59,12 +64,12 @@ fn with_extra_columns(headings: Str, cells: Str) -> Text {
 }
 
 test "an extra column may have any heading" {
-  headings = each("notes,notes", "Check,Plot", "\"date\nsown\",notes")
+  headings = each("notes,notes", "Check,Repeat", "\"date\nsown\",notes")
   expect outcome(with_extra_columns(headings, "a,b")) == "7=4.5 8=lost 9=6"
 }
 
 test "a needed heading can't be on two columns" {
-  heading = each("row", "column", "variety", "measurement")
+  heading = each("plot", "row", "column", "variety", "measurement")
   expect outcome(with_extra_columns(" {heading.upper_ascii()}", "1"))
     == "more than one column is headed \"{heading}\""
 }
@@ -86,8 +91,10 @@ test "a blank row is passed over, above the headings too" {
 }
 
 test "a book with a row too few or too many is refused" {
-  expect outcome(book.replace("2,1,3,,8,no,NA\n", "")).starts_with("2 measurements for 3 plots")
-  expect outcome("{book}\n4,1,5,,9,no,1").starts_with("4 measurements for 3 plots")
+  short = each(book, unnumbered).replace("2,1,3,,8,no,NA\n", "")
+  expect outcome(short).starts_with("2 measurements for 3 plots")
+  expect outcome("{unnumbered}\n4,1,5,,9,no,1").starts_with("4 measurements for 3 plots")
+  expect outcome("{book}\n4,1,5,,9,no,1") == `line 5: "4" isn't a plot in the walk`
 }
 
 test "an empty cell or a decimal comma is refused" {
@@ -99,7 +106,7 @@ test "an empty cell or a decimal comma is refused" {
 
 test "a book for another walk or another map is refused" {
   (row, column, variety) = each((2, 3, 8), (1, 2, 8), (1, 3, 9))
-  expect outcome(book.replace("2,1,3,,8", "2,{row},{column},,{variety}"))
+  expect outcome(each(book, unnumbered).replace("2,1,3,,8", "2,{row},{column},,{variety}"))
     == "line 3: the walk is at row 1 column 3, variety 8, but the book has row {row} "
       + "column {column}, variety {variety}. Check its order, the map, --from and --along"
 }
@@ -172,9 +179,10 @@ fn refusal(text: Str, walk: [Plot]) -> Text {
 }
 
 test "a row that's only partly filled in isn't passed over" {
-  expect outcome("{book}\n,,,,,,5").starts_with("4 measurements for 3 plots")
-  expect outcome("{book}\n,,,,,,\n4,1,5,,9,no,1").starts_with("4 measurements for 3 plots")
-  expect outcome("{book}\n4,1,5,,9,no,").starts_with("line 5: the measurement is empty")
+  expect outcome("{unnumbered}\n,,,,,,5").starts_with("4 measurements for 3 plots")
+  expect outcome("{unnumbered}\n,,,,,,\n4,1,5,,9,no,1").starts_with("4 measurements for 3 plots")
+  expect outcome("{unnumbered}\n4,1,5,,9,no,").starts_with("line 5: the measurement is empty")
+  expect outcome("{book}\n,,,,,,5") == `line 5: "" isn't a plot in the walk`
 }
 
 // What a person might type in an extra column, as its heading or in a row.
@@ -234,4 +242,56 @@ test "extra columns and blank rows change nothing, wherever they are" (
   }
 
   expect outcome(saved(rows, separator)) == "7=4.5 8=lost 9=6"
+}
+
+const logged = "plot,measurement\n3,6\n1,4.5\n2,NA"
+
+test "a sheet's measurements go by its plot numbers, however it was saved" {
+  text = each(logged, " MEASUREMENT ,time,\"Plot\"\n na ,9:10, 002 \n,,\n\"6\",,\"3\"\n4.5,,1\n")
+  expect outcome(text.replace(",", each(",", ";", "\t", "|"))) == "7=4.5 8=lost 9=6"
+}
+
+test "a sorted book is read only if it has its plot numbers" {
+  sorted = "plot,row,column,variety,measurement\n3,1,4,9,6\n2,1,3,8,NA\n1,1,1,7,4.5"
+  expect outcome(sorted) == "7=4.5 8=lost 9=6"
+  expect outcome(sorted.replace("plot", "plot no"))
+    .starts_with("line 2: the walk is at row 1 column 1")
+}
+
+test "a plot number has to be digits, and in the walk" {
+  cell = each("0", "4", "", "+1", "-1", "1.0", "1e0", "1 1", "NA", "18446744073709551617")
+  expect outcome(logged.replace("1,", "{cell},")) == "line 3: \"{cell}\" isn't a plot in the walk"
+  expect outcome(logged.replace("1,", "{"0".repeat(30)}1,")) == "7=4.5 8=lost 9=6"
+}
+
+test "a plot can't be listed twice, even with the same measurement or as lost" {
+  expect outcome("{logged}\n{each("2,NA", "02,5")}") == "line 5: plot 2 is listed twice"
+  expect outcome(logged.replace("2,NA", "3,6")) == "line 4: plot 3 is listed twice"
+}
+
+test "a plot that a sheet leaves out or leaves empty isn't taken for lost" {
+  expect outcome(logged.replace("\n2,NA", "")).starts_with("2 measurements for 3 plots")
+  expect outcome("plot,measurement").starts_with("0 measurements for 3 plots")
+  expect outcome(logged.replace("NA", ""))
+    == "line 4: the measurement is empty. Write NA if the plot was lost"
+}
+
+test "a sheet needs its two headings once each, and a cell for each" {
+  expect outcome(logged.replace("measurement", "weight")) == `no column is headed "measurement"`
+  heading = each("plot", "measurement")
+  expect outcome("plot,measurement,{heading}\n1,1,1\n2,2,2\n3,3,3")
+    == "more than one column is headed \"{heading}\""
+  expect outcome(logged.replace("4.5", "4,5"))
+    == "line 3: a row has a different number of cells than the header"
+}
+
+test "headings that are named within an extra heading don't change the separator" {
+  expect outcome("plot;measurement;by,row,column,variety,date\n3;3;\n2;2;\n1;1;") == "7=1 8=2 9=3"
+  expect outcome("row;column;variety;measurement;by,plot,measurement\n1;1;7;1;\n1;3;8;2;\n1;4;9;3;")
+    == "7=1 8=2 9=3"
+}
+
+test "a word in a list doesn't make it a sheet" {
+  expect outcome("plot measurement\n1 2").starts_with(`line 1: "plot" isn't NA`)
+  expect outcome("measurement\n1\n2\n3").starts_with(`line 1: "measurement" isn't NA`)
 }

@@ -36,8 +36,9 @@ awk 'BEGIN {
   }
 }' | cmp - ranks
 
-# One measurement too many is noticed at this size too, in a book and in a list.
-tail -n 1 filled | cat filled - > long-book
+# One measurement too many is noticed at this size too, in a book with no plot numbers and in a list.
+tail -n 1 filled | cat filled - > long-sheet
+sed '1s/plot/turn/' long-sheet > long-book
 sed 1d long-book | cut -d, -f7 > long-list
 for long in long-book long-list; do
   code=0
@@ -46,6 +47,13 @@ for long in long-book long-list; do
   [ ! -s results ]
   grep -qF '40,001 measurements for 40,000 plots' err
 done
+
+# With plot numbers, it's a plot that comes again.
+code=0
+"$PROGRAM" compare map long-sheet --from bottom-right --along columns > results 2> err || code=$?
+[ "$code" -eq 2 ]
+[ ! -s results ]
+grep -qF 'line 40002: plot 40000 is listed twice' err
 
 # Slips are all reported at this size too, and leave the book as it was.
 awk 'NR == 1 { for (check = 60000; check > 50000; check--) $0 = $0 " " check }
