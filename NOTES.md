@@ -40,6 +40,9 @@
 - A sheet may be saved with commas, semicolons, tabs or bars. Its first row that isn't blank has the
   headings. It needs `measurement`, and either `plot` or all of `row`, `column` and `variety`. None
   of those five may come twice. Other columns are ignored.
+- A sheet with `plot` and all of `row`, `column` and `variety` is a whole book, and each of those
+  cells has to be its plot's. With only one or two of them, just the cells that are digits have to
+  be, so a variety's name or an empty cell is let through.
 - Under a `plot` heading, a row too many is refused for its number, which has to be repeated or
   outside the walk, and not for the count.
 - A row of a sheet that has more or fewer cells than the headings is refused, unless it's blank. So

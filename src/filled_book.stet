@@ -128,21 +128,41 @@ pub fn Entry.check_is_for(self, plot: Plot) {
   fail @mismatch(plot)
 }
 
+// A whole book's row has to be for the plot. A sheet that has only some of those columns may have
+// anything in them, such as a variety's name, apart from a number that isn't the plot's.
 pub spec fn Entry.agrees_with(self, plot: Plot) -> Bool {
-  @row is none or @column is none or @variety is none or @is_for(plot)
+  if @row is not none and @column is not none and @variety is not none { return @is_for(plot) }
+  (if @row?.to_u64() is some(row) { row == plot.at.row })
+    and (if @column?.to_u64() is some(column) { column == plot.at.column })
+    and (if @variety?.to_u64() is some(variety) { variety == plot.variety })
 }
 
 // A row's number may lead to the wrong plot, and its other cells are all that can show it.
 pub fn Entry.check_agrees_with(self, plot: Plot) {
   claim succeeds == @agrees_with(plot)
 
-  if @row is not none and @column is not none and @variety is not none { @check_is_for(plot) }
+  if @row is not none and @column is not none and @variety is not none {
+    @check_is_for(plot)
+  } else if is_other_number(@row, plot.at.row)
+      or is_other_number(@column, plot.at.column)
+      or is_other_number(@variety, plot.variety) {
+    fail @mismatch(plot)
+  }
+}
+
+fn is_other_number(cell: Text?, expected: i128) -> Bool {
+  cell?.to_u64() is some(number) and number != expected
 }
 
 fn Entry.mismatch(self, plot: Plot) -> Mistake {
+  position = [@row.map(row => "row {row}"), @column.map(column => "column {column}")]
+    .filter_map(part => part)
+    .join(" ")
+  variety = @variety.map(variety => "variety {variety}") else ""
+  written = [position, variety].filter(part => not part.is_empty()).join(", ")
   Mistake {
     line: @line,
-    message: "the walk is at {plot.at}, variety {plot.variety}, but the book has row {@row else ""} "
-      + "column {@column else ""}, variety {@variety else ""}. Check its order, the map, --from and --along",
+    message: "the walk is at {plot.at}, variety {plot.variety}, but the book has {written}. "
+      + "Check its order, the map, --from and --along",
   }
 }

@@ -295,3 +295,24 @@ test "a word in a list doesn't make it a sheet" {
   expect outcome("plot measurement\n1 2").starts_with(`line 1: "plot" isn't NA`)
   expect outcome("measurement\n1\n2\n3").starts_with(`line 1: "measurement" isn't NA`)
 }
+
+test "a sheet with only some of a book's columns is refused if a number in them is another plot's" {
+  (headings, right, wrong, written) = each(
+    ("variety", "008", "9", "variety 9"),
+    ("row", "1", "2", "row 2"),
+    ("column", "3", "2", "column 2"),
+    ("row,column", "1,3", "1,4", "row 1 column 4"),
+    ("column,variety", "3,8", "3,7", "column 3, variety 7"),
+  )
+  blank = ",".repeat(headings.count(","))
+  start = "plot,measurement,{headings}\n3,3,{blank}\n1,1,{blank}\n2,2"
+  expect outcome("{start},{right}") == "7=1 8=2 9=3"
+  expect outcome("{start},{wrong}")
+    == "line 4: the walk is at row 1 column 3, variety 8, but the book has {written}. "
+      + "Check its order, the map, --from and --along"
+}
+
+test "a sheet may name its varieties, but a whole book has to keep their numbers" {
+  expect outcome("plot,variety,measurement\n2,Apache,2\n1,,1\n3,9,3") == "7=1 8=2 9=3"
+  expect outcome(book.replace(",8,", each(",Apache,", ",,"))).starts_with("line 3: the walk is at")
+}
