@@ -505,6 +505,122 @@ test "rank needs a corner, and refuses options that make no sense" with scenario
   })
 }
 
+const six_plots = "checks: 90\n90 1 | 2\n 3 4 | 90\n"
+
+fn compare_of(map: Str, measurements: Str, options: Str = "--from top-left") -> CommandResult {
+  write_file("field.map", map)
+  write_file("yields", measurements)
+  run_command("compare field.map yields {options}")
+}
+
+test "a logger's sheet is compared in walking order" with scenarios {
+  with_tool(() => {
+    sheet = "plot,measurement\n3,6\n4,7\n5,NA\n2,5\n1,4\n6,3\n"
+    expect compare_of(six_plots, sheet, "--from top-left --nearest 1") == printed("""
+      plot,row,column,repeat,variety,check,measurement,check_mean,difference,check_plots
+      1,1,1,,90,yes,4,7.0,-3.0,4
+      2,1,2,,1,no,5,4.0,1.0,1
+      3,1,4,,2,no,6,7.0,-1.0,4
+      4,2,4,,90,yes,7,4.0,3.0,1
+      5,2,2,,4,no,NA,4.0,NA,1
+      6,2,1,,3,no,3,4.0,-1.0,1
+      """)
+  })
+}
+
+test "a sorted book is ranked, but only for the walk that it was made for" with scenarios {
+  with_tool(() => {
+    write_file("field.map", "checks: 90 91\n[ 90 1 2 91 ]\n~~~~~~~~~~~~~\n[ 2 91 90 1 ]\n")
+    write_file(
+      "sorted",
+      """
+        plot,row,column,repeat,variety,check,measurement
+        1,3,4,2,1,no,5.5
+        6,1,2,1,1,no,NA
+        3,1,3,1,2,no,5.1
+        8,3,1,2,2,no,5.0
+        4,3,3,2,90,yes,6.0
+        7,1,1,1,90,yes,5.3
+        2,1,4,1,91,yes,4.4
+        5,3,2,2,91,yes,4.8
+        """,
+    )
+    expect run_command("rank field.map sorted --from bottom-right --along columns") == printed("""
+      rank,variety,check,measured,lost,mean,adjusted,vs_checks
+      1,90,yes,2,0,5.65,5.65,0.52
+      2,1,no,1,1,5.50,5.38,0.25
+      3,2,no,2,0,5.05,5.05,-0.08
+      4,91,yes,2,0,4.60,4.60,-0.53
+      """)
+
+    result = run_command("rank field.map sorted --from top-left")
+    expect result.exit_code == 2 and result.stdout == ""
+    expect result.stderr.starts_with("fieldbook: sorted: line 2: the walk is at row 1 column 1,")
+  })
+}
+
+test "a sheet's plot numbers are those of the walk that was asked for" with scenarios {
+  with_tool(() => {
+    sheet = """
+      Measurement;time;Plot
+      4.5;09:10;006
+       5.5 ;09:12; 5
+      ;;
+      6.5;09:15;04
+      "7.5";09:20;3
+      3.5;09:24;1
+      2.5;09:30;2
+      """
+    expect compare_of(six_plots, sheet, "--from bottom-left --nearest 1 --format grid")
+      == printed("""
+        Measurements (* is a check)
+        row   c1    c2   c3    c4
+          1  4.5*  5.5    |   6.5
+          2  3.5   2.5    |   7.5*
+
+        Differences from the nearest checks (* is a check)
+        row     c1      c2   c3      c4
+          1  -3.00*   1.00    |   -1.00
+          2  -1.00   -2.00    |    3.00*
+        """)
+  })
+}
+
+test "a sheet is refused unless it has each plot once, with a measurement" with scenarios {
+  with_tool(() => {
+    expect rank_of(six_plots, "plot,measurement\n1,4\n2,5\n3,6\n4,7\n02,5\n6,3\n")
+      == refused("yields: line 6: plot 2 is listed twice")
+    expect compare_of(six_plots, "plot,measurement\n1,4\n2,5\n17,6\n4,7\n5,2\n6,3\n")
+      == refused(`yields: line 4: "17" isn't a plot in the walk`)
+    expect compare_of(six_plots, "plot,measurement\n6,3\n1,4\n2,5\n4,7\n5,2\n")
+      == refused("yields: 5 measurements for 6 plots. Each plot needs one, or NA if it was lost")
+    expect rank_of(six_plots, "plot,measurement\n6,3\n1,4\n2,5\n4,7\n3,\n5,2\n")
+      == refused("yields: line 6: the measurement is empty. Write NA if the plot was lost")
+  })
+}
+
+test "a book with no plot numbers is read in walking order" with scenarios {
+  with_tool(() => {
+    book = """
+      row,column,variety,measurement
+      1,1,90,4
+      1,2,1,5
+      1,4,2,6
+      2,4,90,7
+      2,2,4,NA
+      2,1,3,3
+      """
+    expect rank_of(six_plots, book, "--nearest 1") == printed("""
+      rank,variety,check,measured,lost,mean,adjusted,vs_checks
+      1,1,no,1,0,5.0,6.5,1.0
+      2,90,yes,2,0,5.5,5.5,0.0
+      3,2,no,1,0,6.0,4.5,-1.0
+      3,3,no,1,0,3.0,4.5,-1.0
+      NA,4,no,0,1,NA,NA,NA
+      """)
+  })
+}
+
 test "a reader that goes away ends the tool with 141" with scenarios {
   with_tool(() => {
     process = start_command("book map --from top-left")
@@ -665,6 +781,7 @@ test "a book is written, filled in and mapped back, with its slips and faults re
   // Each measurement spells out where it was taken.
   headings = "plot,row,column,repeat,variety,check,measurement"
   var blank = "{headings}\n", filled = "{headings}\n", list = ""
+  var logged = List<Text>()
   for index, plot in walked {
     check = if drawn.field.checks.has(plot.variety) { "yes" } else { "no" }
     place = "{plot.at.row},{plot.at.column}"
@@ -673,12 +790,14 @@ test "a book is written, filled in and mapped back, with its slips and faults re
     blank += "{cells},\n"
     filled += "{cells},{value}\n"
     list += "{value} "
+    logged.push("{value},{index + 1}")
   }
 
   with_tool(() => {
     write_file("drawn", drawn.text)
     write_file("filled", filled)
     write_file("list", list)
+    write_file("logged", "measurement,plot\n" + logged.sorted().join("\n"))  // In reading order.
     expect run_command("book drawn {flags(route)}") == CommandResult {
       exit_code: if reports == "" { 0 } else { 1 },
       stdout: blank,
@@ -691,6 +810,7 @@ test "a book is written, filled in and mapped back, with its slips and faults re
     expect result.stderr.starts_with(reports)
     expect result.stderr[reports.size..].lines().all(line => line.contains("no measured check"))
     expect run_command("compare drawn list {flags(route)}") == result
+    expect run_command("compare drawn logged {flags(route)}") == result
 
     // A grid has a title and headings above its rows, and each row starts with its number.
     numbers = run_command("book drawn {flags(route)} --format grid").stdout
@@ -856,10 +976,16 @@ test "damaged input is used or refused, and never crashes" (
   position: u16,
   new_byte: u8?,
   is_map_damaged: Bool,
+  is_numbered: Bool,
   format: sheets.Format,
 ) with scenarios {
   map = "# a\nchecks: 9\n[A: 9 1] | [B: 9]\n~~\n. . | [B: 1]\n"
-  book = "row,column,variety,measurement\n1,1,9,1.5\n1,2,1,NA\n1,4,9,-2\n3,4,1,\"3\"\n"
+  book = if is_numbered {
+    "plot,variety,measurement\n4,1,\"3\"\n1,9,1.5\n3,9,-2\n2,1,NA\n"
+  } else {
+    "row,column,variety,measurement\n1,1,9,1.5\n1,2,1,NA\n1,4,9,-2\n3,4,1,\"3\"\n"
+  }
+
   with_tool(() => {
     write_file("map", map)
     write_file("book", book)

@@ -173,6 +173,43 @@ test "a book is accepted only while its rows are the walk's" (
   }
 }
 
+test "a numbered sheet is accepted only while it has each plot once, in any order" (
+  slips: FewSlips,
+  keys: [u8; 8],
+  values: [Measurement?; 5],
+  saving: Saving,
+  is_whole_book: Bool,
+) {
+  walk = field_map.parse(similar_plots).field.plots()
+  order = order_after(slips)
+  shuffled = List.filled_by(order.size, i => (keys[i], order[i])).sorted().map(pair => pair.1)
+  last_heading = if is_whole_book { "variety" } else { "notes" }
+  var text = saving.line(["plot", "measurement", "row", "column", last_heading])
+  for row, turn in shuffled {
+    if saving.blank_before is some(blank) and blank == row {
+      text += saving.line(["", "", "", "", ""])
+    }
+
+    plot = walk[turn]
+    value = values[turn].map(value => value.text()) else "NA"
+    text += saving.line([
+      "{turn + 1}",
+      value,
+      "{plot.at.row}",
+      "{plot.at.column}",
+      "{plot.variety}",
+    ])
+  }
+
+  if order.sorted() == [0, 1, 2, 3, 4] {
+    expect parse(text, walk) == List.filled_by(5, i => Reading { plot: walk[i], value: values[i] })
+  } else if Set.of(order).size < order.size {
+    expect refusal(text, walk).ends_with("is listed twice")
+  } else {
+    expect refusal(text, walk).starts_with("{order.size} measurements for 5")
+  }
+}
+
 fn refusal(text: Str, walk: [Plot]) -> Text {
   _ = parse(text, walk) catch mistake { return mistake.message }
   "accepted"
