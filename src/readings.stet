@@ -17,6 +17,31 @@ spec fn value_of(word: Str) -> Measurement? {
   if word.equals_no_case_ascii("NA") { none } else { amounts.parse_measurement(word) }
 }
 
+// Plot numbers count from 1, and turns in the walk from 0. It's -1 if the row has no number.
+spec fn turn_of(entry: Entry) -> Int {
+  if entry.plot?.to_u64() is some(number) { number - 1 } else { -1 }
+}
+
+spec fn is_usable(entry: Entry, walk: [Plot]) -> Bool {
+  0 <= turn_of(entry) < walk.size
+    and entry.agrees_with(walk[turn_of(entry)])
+    and is_value(entry.measurement)
+}
+
+spec fn has_each_plot_once(entries: [Entry], walk: [Plot]) -> Bool {
+  entries.size == walk.size
+    and entries.all_distinct(entry => turn_of(entry))
+    and every entry in entries { is_usable(entry, walk) }
+}
+
+// Each row's measurement is at the plot with its number, and no plot went without a row.
+spec fn is_by_number(readings: [Reading], entries: [Entry]) -> Bool {
+  (every entry in entries {
+    0 <= turn_of(entry) < readings.size
+      and readings[turn_of(entry)].value == value_of(entry.measurement)
+  }) and every turn in 0..readings.size { entries.map(entry => turn_of(entry)).has(turn) }
+}
+
 // The text is a plain list of measurements, the field book with them filled in, or a sheet of them
 // with their plot numbers.
 pub fn parse(text: Str, walk: [Plot]) -> List<Reading> {
@@ -45,6 +70,12 @@ pub fn parse(text: Str, walk: [Plot]) -> List<Reading> {
       }
   }
 
+  // A numbered sheet is accepted if, and only if, it has each plot's number once and no other, on a
+  // row that agrees with that plot and has a number or NA. That plot gets it.
+  claim if filled_book.is_numbered(text) and filled_book.entries(text) returns entries {
+    succeeds == has_each_plot_once(entries, walk) and if succeeds { is_by_number(result, entries) }
+  }
+
   claim if filled_book.is_book(text) and succeeds { filled_book.entries(text) succeeds }
 
   if not filled_book.is_book(text) { return pair_up(walk, parse_list(text)) }
@@ -58,9 +89,26 @@ pub fn parse(text: Str, walk: [Plot]) -> List<Reading> {
 }
 
 fn pair_by_number(walk: [Plot], entries: [Entry]) -> List<Reading> {
+  claim succeeds == has_each_plot_once(entries, walk)
+  claim if succeeds { result.map(reading => reading.plot) == walk }
+  claim if succeeds { is_by_number(result, entries) }
+
   var values = List<Measurement?>.filled(walk.size, none)
   var is_listed = List.filled(walk.size, false)
-  for entry in entries {
+  for index, entry in entries {
+    spec done = entries[..index]
+
+    invariant values.size == walk.size and is_listed.size == walk.size
+    invariant is_listed.count(listed => listed) == index
+    invariant every at, listed in is_listed {
+      listed == done.map(earlier => turn_of(earlier)).has(at)
+    }
+
+    invariant done.all_distinct(earlier => turn_of(earlier))
+    invariant every earlier in done {
+      is_usable(earlier, walk) and values[turn_of(earlier)] == value_of(earlier.measurement)
+    }
+
     turn = parse_turn(entry, walk.size)
     if is_listed[turn] {
       fail Mistake { line: entry.line, message: "plot {turn + 1} is listed twice" }
@@ -75,8 +123,10 @@ fn pair_by_number(walk: [Plot], entries: [Entry]) -> List<Reading> {
   pair_up(walk, values)
 }
 
-// Plot numbers count from 1, and turns in the walk from 0.
 fn parse_turn(entry: Entry, plot_count: Int) -> Int {
+  claim succeeds == (0 <= turn_of(entry) < plot_count)
+  claim if succeeds { result == turn_of(entry) }
+
   cell = entry.plot else panic("the book is numbered")
   if cell.to_u64() is some(number) and 1 <= number <= plot_count { return Int(number) - 1 }
   fail Mistake { line: entry.line, message: "\"{cell}\" isn't a plot in the walk" }
