@@ -1,4 +1,6 @@
 // Reads measurements, in walking order or by plot number, and gives each to its plot.
+part proofs/readings
+
 import unicode
 import ./amounts { Measurement }
 import ./field { Plot }
@@ -86,6 +88,30 @@ pub fn parse(text: Str, walk: [Plot]) -> List<Reading> {
   readings = pair_up(walk, entries.map(entry => parse_value(entry.measurement, entry.line)))
   for index, entry in entries { entry.check_is_for(readings[index].plot) }
   readings
+}
+
+// The same rows, whatever lines they're on.
+spec fn is_shuffled(before: [Entry], after: [Entry]) -> Bool {
+  is_permutation(before.map(entry => cells_of(entry)), after.map(entry => cells_of(entry)))
+}
+
+spec fn cells_of(entry: Entry) -> Entry { Entry { ..entry, line: 0 } }
+
+// Shuffling the rows of a numbered sheet changes neither whether it's accepted nor any reading.
+pub proof fn the_order_of_rows_is_ignored(before: [Entry], after: [Entry], walk: [Plot]) {
+  require is_shuffled(before, after)
+
+  // This is just when `parse` accepts them.
+  claim has_each_plot_once(before, walk) == has_each_plot_once(after, walk)
+
+  claim if pair_by_number(walk, before) returns was and pair_by_number(walk, after) returns now {
+    was == now
+  }
+
+  shuffling_keeps_each_plot_once(before, after, walk)
+  if pair_by_number(walk, before) returns was and pair_by_number(walk, after) returns now {
+    shuffling_moves_no_value(before, after, was, now)
+  }
 }
 
 fn pair_by_number(walk: [Plot], entries: [Entry]) -> List<Reading> {
