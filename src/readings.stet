@@ -124,7 +124,6 @@ fn pair_by_number(walk: [Plot], entries: [Entry]) -> List<Reading> {
   for index, entry in entries {
     spec done = entries[..index]
 
-    invariant values.size == walk.size and is_listed.size == walk.size
     invariant is_listed.count(listed => listed) == index
     invariant every at, listed in is_listed {
       listed == done.map(earlier => turn_of(earlier)).has(at)

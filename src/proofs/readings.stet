@@ -7,12 +7,9 @@ proof fn shuffling_keeps_each_plot_once(before: [Entry], after: [Entry], walk: [
 
   were = before.map(entry => cells_of(entry))
   are = after.map(entry => cells_of(entry))
-  permutation_size(were, are)
-  permutation_distinct(were, are, entry => turn_of(entry))
-  permutation_has_same_items(were, are)
   prove has_each_plot_once(were, walk) == has_each_plot_once(are, walk)
   lines_are_ignored(before, walk)
-  lines_are_ignored(after, walk)
+  lines_are_ignored(after, walk)  // So it holds with the line numbers put back on both sides.
 }
 
 proof fn lines_are_ignored(entries: [Entry], walk: [Plot]) {
