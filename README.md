@@ -1,8 +1,8 @@
 # fieldbook
 
 Reads a wheat trial's typed field map, and writes a field book in back-and-forth walking order.
-Given measurements taken in that order, it shows each plot's difference from its nearest checks,
-and ranks the varieties, allowing for the ground.
+Given measurements in that order or by plot number, it shows each plot's difference from its nearest
+checks, and ranks the varieties, allowing for the ground.
 
 Build it with `stet build -o out/fieldbook`, and then:
 
@@ -72,12 +72,29 @@ Two slips aren't reported, so look for them yourself:
   rows below it move up.
 
 ## The measurements
-Give one for each plot, in walking order, with `NA` for a plot that was lost. The file is either:
+Give one for each plot, with `NA` for a plot that was lost. The file is one of these:
 
-- the book's CSV with its `measurement` column filled in. Each row's position and variety are
+- **A sheet with `plot` and `measurement` among its headings,** such as a logger's, or the book's
+  CSV filled in. Its rows and columns may come in any order:
+
+      plot,measurement
+      3,4.1
+      1,5.2
+      2,NA
+
+  Each measurement goes to the plot that `book` gives that number, for the same `--from` and
+  `--along`. A plot number is written in digits, and 007 is plot 7. The sheet is refused if a number
+  isn't in the walk, comes twice or is missing.
+
+  Any number under `row`, `column` or `variety` has to be that plot's too, so a filled-in book is
+  refused for a wrong corner, however it's sorted. If one of those headings means something else in
+  your sheet, rename it.
+- **A filled-in book with no `plot` heading,** in walking order. Each row's position and variety are
   checked against the walk, so a wrong corner or a sorted sheet is refused.
-- a plain list of numbers, separated by spaces or lines. It's accepted on its count alone, so give
-  the same `--from` and `--along` as for the book, or its values will go to the wrong plots.
+- **A plain list of numbers** in walking order, separated by spaces or lines.
+
+Nothing in a plain list, or in plot numbers alone, can show a wrong corner. So give the same
+`--from` and `--along` as for the book, or the values will go to the wrong plots.
 
 A point in a measurement is always a decimal point, so save a sheet without thousands separators.
 1.500 is one and a half, even in a book with semicolons.
@@ -143,10 +160,14 @@ These are proved for every input, apart from what follows "Only tested".
   path. It takes the rows (or columns) in order from the chosen corner, sets out away from that
   corner, and turns back after each planted one. Nothing about its order is left to tests.
 - **The measurements.** A list is accepted if, and only if, it has just one number or NA for each
-  plot, and each goes to the plot with the same turn in the walk. A filled-in book is accepted if,
-  and only if, its rows have the walk's positions and varieties in order, each with a number or NA,
-  which goes to that row's plot. Only tested: telling a book from a list, and splitting its CSV into
-  rows and headed columns, with blank rows left out.
+  plot, and each goes to the plot with the same turn in the walk. A book with no `plot` heading is
+  accepted if, and only if, its rows have the walk's positions and varieties in order, each with a
+  number or NA, which goes to that row's plot. A sheet with that heading is accepted if, and only
+  if, it has each plot's number once and no other, on a row that has a number or NA, and whose
+  `row`, `column` and `variety` agree with that plot as NOTES.md says. That plot gets the
+  measurement, and shuffling the rows changes neither whether the sheet is accepted nor what any
+  plot gets. Only tested: telling the three forms apart, splitting CSV into rows and headed columns
+  with blank rows left out, and the wording of refusals.
 - **The repeats.** Every variety on the map that's missing from a repeat or doubled in it is found,
   unless it's a declared check, and no other is. Each is listed once, with just its own plots in
   that repeat. Only tested: the order and wording of the reports.
@@ -170,9 +191,9 @@ These are proved for every input, apart from what follows "Only tested".
   files' encoding and line endings, everything that's printed, and the exit codes.
 
 Generated tests cover maps with brackets, names, paths, comments and any kind of line break, maps
-pasted with empty cells, books whose rows were moved, dropped or added, books with extra columns and
-blank rows, and all three commands against slow models, from every corner and along rows and
-columns. A script runs a field of 40,000 plots.
+pasted with empty cells, books and numbered sheets whose rows were moved, dropped or added, books
+with extra columns and blank rows, and all three commands against slow models, from every corner and
+along rows and columns. A script runs a field of 40,000 plots, in walking order and sorted.
 
 The proofs don't rule out a crash. Overflow, indexes, and that no digit is dropped when a number is
 printed, are checked at run time.
