@@ -1,7 +1,7 @@
 # Notes
 
 ## Open questions
-- Should a sheet be refused if its `plot` numbers disagree with its own `row`, `column` or `variety`?
+- Should a sheet be refused if its `plot` numbers disagree with its `row`, `column` or `variety`?
   The ticket on plot numbers says to take any sheet with `plot` and `measurement`. But a book that's
   read from the wrong corner would then give its measurements to the wrong plots, against rule 3.
   So it's still refused. The cost is that a logger's own numbering, under one of those three

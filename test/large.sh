@@ -36,13 +36,13 @@ awk 'BEGIN {
   }
 }' | cmp - ranks
 
-# The book gives the same results when it's sorted by variety, or cut down to a logger's two columns.
+# The results are the same when the book is sorted by variety, or cut down to a logger's two columns.
 { head -n 1 filled; sed 1d filled | sort -t, -k5,5n; } > sorted
 "$PROGRAM" compare map sorted --from bottom-right --along columns | cmp - results
 cut -d, -f1,7 sorted > logged
 "$PROGRAM" rank map logged --from bottom-right --along columns | cmp - ranks
 
-# One measurement too many is noticed at this size too, in a book with no plot numbers and in a list.
+# One measurement too many is noticed at this size too, in an unnumbered book and in a list.
 tail -n 1 filled | cat filled - > long-sheet
 sed '1s/plot/turn/' long-sheet > long-book
 sed 1d long-book | cut -d, -f7 > long-list
