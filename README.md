@@ -86,9 +86,10 @@ Give one for each plot, with `NA` for a plot that was lost. The file is one of t
   `--along`. A plot number is written in digits, and 007 is plot 7. The sheet is refused if a number
   isn't in the walk, comes twice or is missing.
 
-  Any number under `row`, `column` or `variety` has to be that plot's too, so a filled-in book is
-  refused for a wrong corner, however it's sorted. If one of those headings means something else in
-  your sheet, rename it.
+  If the sheet has all of `row`, `column` and `variety`, each of those cells has to be its plot's.
+  So a filled-in book is refused for a wrong corner, however it's sorted. If it has only one or two
+  of them, just the cells that are all digits are checked, and not a name, a blank or `90.0`. If one
+  of those headings means something else in your sheet, rename it.
 - **A filled-in book with no `plot` heading,** in walking order. Each row's position and variety are
   checked against the walk, so a wrong corner or a sorted sheet is refused.
 - **A plain list of numbers** in walking order, separated by spaces or lines.
@@ -144,51 +145,55 @@ measured plots, in rising order. Then, if no check has two, it reports that plai
 The output is still written, and the exit code is 1.
 
 ## What's proved, and what's tested
-These are proved for every input, apart from what follows "Only tested".
+The rules below are proved for every input, apart from what follows "Only tested". The proofs cover
+the work between reading and printing, so for all of the rules these are only tested:
+
+- Reading the command line, decoding the files, and splitting them into lines, words and cells.
+- Everything that's printed, including the numbers in each format, and the exit codes.
+- The order of the reports, and that none comes twice, except where a rule says so.
+
+The rules:
 
 - **The map.** If a map is accepted, each number in its rows is a plot at its own row and column,
-  no plot or gap is lost or made up, and the checks are just those declared. Only tested: splitting
-  the text into lines and words, spotting the `checks:` label, which repeat the brackets put a plot
-  in, and which maps are accepted.
-- **The slips.** Every declared check that has no plot is reported as not on the map, and no other
-  variety is. If there are brackets, the plots that are in no repeat and aren't checks are reported,
-  with their true count and first. Every comment that's judged to be a row is reported by its line
-  number, as is the first row of plots that's judged to have an empty cell, and no other line is.
-  Only tested: those two judgments, whether a map has brackets, the reports' order and wording, and
-  that none is repeated.
+  no plot or gap is lost or made up, and the checks are just those declared. Only tested: spotting
+  the `checks:` label, which repeat the brackets put a plot in, and which maps are accepted.
+- **The slips.** Just the declared checks that have no plot are reported as not on the map. Plots
+  outside the brackets, other than checks, are reported with their true count and the first of them.
+  Each comment that looks like a row is reported by its own line number, and so is the first row
+  with an empty cell. Only tested: recognizing such a comment or an empty cell, and whether a map
+  has brackets.
 - **The walk.** It has every planted plot exactly once, with its own position and variety, and no
   path. It takes the rows (or columns) in order from the chosen corner, sets out away from that
-  corner, and turns back after each planted one. Nothing about its order is left to tests.
-- **The measurements.** A list is accepted if, and only if, it has just one number or NA for each
-  plot, and each goes to the plot with the same turn in the walk. A book with no `plot` heading is
-  accepted if, and only if, its rows have the walk's positions and varieties in order, each with a
-  number or NA, which goes to that row's plot. A sheet with that heading is accepted if, and only
-  if, it has each plot's number once and no other, on a row that has a number or NA, and whose
-  `row`, `column` and `variety` agree with that plot as NOTES.md says. That plot gets the
-  measurement, and shuffling the rows changes neither whether the sheet is accepted nor what any
-  plot gets. Only tested: telling the three forms apart, splitting CSV into rows and headed columns
-  with blank rows left out, and the wording of refusals.
+  corner, and turns back after each planted one.
+- **The measurements.** They're accepted only if there's exactly one number or NA for each plot.
+  - A plain list needs nothing more, and its values go to the plots in walking order.
+  - A book with no `plot` heading also needs the walk's positions and varieties, in order. Each
+    value goes to its own row's plot.
+  - A sheet with that heading also needs each plot's number once and no other, and any `row`,
+    `column` or `variety` has to agree with it, as described above. Each value goes to the plot with
+    its number, and shuffling the rows changes neither that nor whether the sheet is accepted.
+
+  A file that has what it needs is accepted, unless it's refused for its CSV, as with a missing or
+  doubled heading, a stray quotation mark, or a row with too many or too few cells. Only tested:
+  those refusals, telling the three forms apart, finding the columns and skipping blank rows.
 - **The repeats.** Every variety on the map that's missing from a repeat or doubled in it is found,
   unless it's a declared check, and no other is. Each is listed once, with just its own plots in
-  that repeat. Only tested: the order and wording of the reports.
+  that repeat.
 - **The differences.** Each plot is compared with exactly its nearest measured checks, each counted
   once, and never with itself. Their mean is rounded to one more place than the finest measurement
   needs, up to 9, with a half going away from zero. The difference is the measurement less that
   mean. Only tested: the report of plots that have no check.
-- **The ground.** Just the measured plots of check varieties that have two get a surplus. Each
-  surplus, ground and adjusted measurement is as the three steps say, rounding included. Just the
-  checks on the map that have fewer than two are reported, and the means are called plain if, and
-  only if, no plot has a surplus. Only tested: those reports' order and wording, and that none is
-  repeated.
+- **The ground.** Each surplus, ground and adjusted measurement is as the three steps say, rounding
+  included. Just the checks on the map that have fewer than two measured plots are reported. The
+  means are called plain if, and only if, no plot has a surplus.
 - **The ranking.** Every variety on the map is listed exactly once, and its counts and means are of
   all its own plots and no others. The order, the ranks and `vs_checks` are as given above, and no
   variety ranks ahead of one with a better `adjusted`. Adding the same whole number to every
   measurement of one check variety changes no other variety's `adjusted`.
 - **The commands.** All three read the whole of their files, use the walk that `--from` and
-  `--along` ask for, and make a warning for each slip and then for each fault in a repeat. `book`
-  makes no other, and `rank` adds just those about its checks. `compare` and `rank` lay out results
-  only for measurements that were accepted for that walk. Only tested: reading the command line, the
-  files' encoding and line endings, everything that's printed, and the exit codes.
+  `--along` ask for, and report each slip and then each fault in a repeat. `book` reports nothing
+  else, and `rank` adds just its reports about checks. `compare` and `rank` give results only for
+  measurements that were accepted for that walk.
 
 Generated tests cover maps with brackets, names, paths, comments and any kind of line break, maps
 pasted with empty cells, books and numbered sheets whose rows were moved, dropped or added, books
