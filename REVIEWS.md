@@ -44,3 +44,48 @@ Refused with exit code 2, although the ticket asks for "any sheet" with `plot` a
    nothing contradicts its plot numbers. With `plot,row,column,variety,measurement`, the row
    `1,1,1,Chinook,4` is refused with "Check its order, the map, --from and --along". Without the
    `row` or the `column` heading, the name is accepted. A second `variety` column is refused too.
+
+## 2027-01-08, a second look: maps, formats and the command line (2323fdf)
+**No bug was found.** The review above dwelt on sheets and sums, so this one tried the rest, again
+on the built program:
+
+- 3,000 random maps, each typed out from a known field, with named and unnamed brackets, paths,
+  comments, tabs and mixed line breaks. The book, the exit code, and every report's words and order
+  matched a separate model. For all three commands, `table` and `grid` agreed with `csv`.
+- About 60 odd maps and 50 odd measurement files by hand, such as stray signs, invisible characters,
+  huge exponents and numbers that would wrap round. Also each format of the book read as a map.
+- The command line and the output: bad and doubled options, swapped files, odd file names, a full
+  disk, closed streams and a non-blocking pipe.
+- Shape and size. 40,000 plots take about 2 s at most, as one row, one column or a square in each
+  format, as 2,000 repeats, or ranked with `--nearest 100000`.
+
+### More for the owner to decide
+These follow the notes too. They're numbered on from the list above, with the same default map.
+
+Misleading results, with no report and exit code 0:
+
+10. **With few check plots, `rank` allows nothing for the ground.** If no more plots have a surplus
+    than `--nearest`, every new variety uses them all, and they average 0. On the row
+    `9 1 . . . 2 9`, the list `8 8 5 4` puts variety 1 first, on plain means, though the check is
+    spread as README.md asks. With `--nearest 1`, variety 2 is first. The report that "plain means
+    are ranked" isn't given.
+11. **A mistyped check is reported only if the wrong number isn't on the map.** In a nursery that's
+    numbered from 1, it often is. Take `checks: 90 19`, meant as `90 91`, above
+    `[90 19 91 2] / [2 91 19 90]`, and the list `4 2 8 5 4 2 8 5`. Variety 2 is shown as 2.0 above
+    the checks, though it's 1.0 below the real ones.
+12. **A plain list skips an empty line,** though a sheet refuses an empty cell. A pasted column with
+    a lost plot left blank, and its average at the foot, has the right count. `4 / / 2 / 4 / 3.3`
+    moves each later value back a plot, and gives the average to the last.
+13. **README.md names two quiet slips in a map, but there are more.** Column numbers typed above the
+    field become plots, as in `1 2 3 / 11 12 13 / 14 15 16`. So do checks on the line after
+    `checks:`, if they're as many as a row's cells. Staggered rows that are indented with spaces
+    slide left. And `# 4 5 ditch` or `# 4 5#` loses its plots as quietly as `#3 4` does.
+14. **A no-break space is ignored around a cell, but not around a heading.** With one after
+    `variety`, that column goes unchecked, so a wrong corner that it would have shown is accepted.
+    With one after `measurement`, the sheet is refused with `no column is headed "measurement"`.
+
+Too many reports:
+
+15. **Blocks that share only their checks bury the other reports,** if they're bracketed. Each new
+    variety is missing from every other block, so 2,000 plots in 40 blocks give 70,200 lines.
+    20,000 in 200 give 3.6 million, which take 3 s and 500 MB.
