@@ -3,7 +3,7 @@ part proofs/field_map
 
 import unicode
 import ./field { Cell, Field, RepeatName, Variety, has_plot }
-import ./typed { Mistake }
+import ./typed { Mistake, lines_of }
 
 // The field that a map draws, and the numbers of the lines that may have been meant another way.
 pub data FieldMap { field: Field, commented_rows: List<Int>, first_empty_cell: Int? }
@@ -73,16 +73,6 @@ pub fn parse(text: Str) -> FieldMap {
     commented_rows: reader.commented_rows,
     first_empty_cell: reader.first_empty_cell,
   }
-}
-
-// A word processor shows each of these as a new line. They're white space too, so one that was
-// left in a line would silently join two rows.
-const other_line_breaks: List<Text> = ["\u{b}", "\u{c}", "\u{85}", "\u{2028}", "\u{2029}"]
-
-fn lines_of(text: Str) -> List<Text> {
-  var plain: Text = text
-  for line_break in other_line_breaks { plain = plain.replace(line_break, "\n") }
-  plain.lines().map(line => "{line}")
 }
 
 fn Reader.mistake(self, message: Str) -> Mistake { Mistake { line: @line, message } }

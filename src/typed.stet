@@ -18,3 +18,13 @@ pub fn decode(bytes: [u8]) -> Text {
 
 expect decode("\u{feff}a\r\nb\rc\n") == "a\nb\nc\n"
 expect decode([0xe9]) == "\u{fffd}"
+
+// A word processor shows each of these as a new line. They're white space too, so one that was
+// left in a line would silently join two rows.
+const other_line_breaks: List<Text> = ["\u{b}", "\u{c}", "\u{85}", "\u{2028}", "\u{2029}"]
+
+pub fn lines_of(text: Str) -> List<Text> {
+  var plain: Text = text
+  for line_break in other_line_breaks { plain = plain.replace(line_break, "\n") }
+  plain.lines().map(line => "{line}")
+}
