@@ -621,6 +621,30 @@ test "a book with no plot numbers is read in walking order" with scenarios {
   })
 }
 
+const four_plots = "checks: 9\n9 1 2 9\n"
+
+test "a blank line in a pasted column is refused, though the count is right" with scenarios {
+  with_tool(() => {
+    expect compare_of(four_plots, "4\n\n2\n4\n3.3\n")
+      == refused("yields: line 2: the measurement is empty. Write NA if the plot was lost")
+  })
+}
+
+test "blank lines are skipped in a list with several values on a line" with scenarios {
+  with_tool(() => {
+    map = "checks: 9\n9 1 | 2\n3 4 | 9\n"
+    expect compare_of(map, "\n4 5 6\n\n7 NA\n3\n", "--from top-left --nearest 1") == printed("""
+      plot,row,column,repeat,variety,check,measurement,check_mean,difference,check_plots
+      1,1,1,,9,yes,4,7.0,-3.0,4
+      2,1,2,,1,no,5,4.0,1.0,1
+      3,1,4,,2,no,6,7.0,-1.0,4
+      4,2,4,,9,yes,7,4.0,3.0,1
+      5,2,2,,4,no,NA,4.0,NA,1
+      6,2,1,,3,no,3,4.0,-1.0,1
+      """)
+  })
+}
+
 test "a reader that goes away ends the tool with 141" with scenarios {
   with_tool(() => {
     process = start_command("book map --from top-left")
