@@ -5,7 +5,7 @@ import unicode
 import ./amounts { Measurement }
 import ./field { Plot }
 import ./filled_book { Entry }
-import ./typed { Mistake }
+import ./typed { Mistake, lines_of }
 
 // The value is none if the plot was lost, or couldn't be measured.
 pub data Reading { plot: Plot, value: Measurement? }
@@ -17,6 +17,10 @@ spec fn is_value(word: Str) -> Bool {
 
 spec fn value_of(word: Str) -> Measurement? {
   if word.equals_no_case_ascii("NA") { none } else { amounts.parse_measurement(word) }
+}
+
+spec fn is_column(lines: [Text]) -> Bool {
+  every line in lines { unicode.words(line).size <= 1 }
 }
 
 // Plot numbers count from 1, and turns in the walk from 0. It's -1 if the row has no number.
@@ -57,6 +61,13 @@ pub fn parse(text: Str, walk: [Plot]) -> List<Reading> {
       and if succeeds {
         every i, word in words { result[i].value == value_of(word) }
       }
+  }
+
+  // A blank line in a column never moves a value: what's on the nth line goes to the nth plot.
+  claim if not filled_book.is_book(text) and is_column(lines_of(text)) and succeeds {
+    every i, line in lines_of(text) {
+      every word in unicode.words(line) { i < result.size and result[i].value == value_of(word) }
+    }
   }
 
   // A book with no plot numbers is accepted if, and only if, its rows are the walk's plots in

@@ -3,10 +3,8 @@ import ./field_map
 const three_plots = "7 | 8 9"
 
 // Lists each reading as VARIETY=VALUE, or gives the reason for a refusal.
-fn outcome(text: Str) -> Text {
-  readings = parse(text, field_map.parse(three_plots).field.plots()) catch mistake {
-    return "{mistake}"
-  }
+fn outcome(text: Str, map: Str = three_plots) -> Text {
+  readings = parse(text, field_map.parse(map).field.plots()) catch mistake { return "{mistake}" }
 
   readings
     .map(reading => {
@@ -32,6 +30,52 @@ test "a typo is refused, and not skipped" {
   word = each("4,5", "4.5.1", "12kg", "#N/A", "-", ".", "1000000000", "0.1234567891")
   expect outcome("1\n{word}\n3")
     == "line 2: \"{word}\" isn't NA, or a number with at most 9 digits on each side of its point"
+}
+
+table LineBreak       | text: Str {
+  line_feed           | "\n"
+  vertical_tab        | "\u{b}"
+  form_feed           | "\u{c}"
+  next_line           | "\u{85}"
+  line_separator      | "\u{2028}"
+  paragraph_separator | "\u{2029}"
+}
+
+table Padding    | text: Str {
+  nothing        | ""
+  spaces         | "  "
+  tab            | "\t"
+  no_break_space | "\u{a0}"
+}
+
+// A line of a plain list, which is blank if it has no values.
+data ListLine { values: FewValues, padding: Padding, end: LineBreak }
+type FewValues = List<u8> where it.size <= 2
+type FewLines = List<ListLine> where it.size <= 6
+
+test "a column is refused at its first blank above a value, and other lists skip their blanks" (
+  lines: FewLines,
+  is_cut_to_a_column: Bool,
+) {
+  var text = "", rows = List<List<u8>>()
+  for line in lines {
+    row = copy line.values.first_items(if is_cut_to_a_column { 1 } else { 2 })
+    text += line.padding.text + row.map(value => "{value}").join(" ") + line.end.text
+    rows.push(row)
+  }
+
+  // The map has a plot for each value, so the count can't give a blank away.
+  values = rows.flat_map(row => row)
+  if values.is_empty() { return }
+  map = "7 ".repeat(values.size)
+  if rows.all(row => row.size <= 1)
+      and rows.find_where(row => row.is_empty()) is some(blank)
+      and rows[blank..].any(row => not row.is_empty()) {
+    expect outcome(text, map)
+      == "line {blank + 1}: the measurement is empty. Write NA if the plot was lost"
+  } else {
+    expect outcome(text, map) == values.map(value => "7={value}").join(" ")
+  }
 }
 
 const book = """
