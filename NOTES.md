@@ -23,6 +23,7 @@
     every measurement of one check variety changes no other variety's `adjusted`.
 11. Shuffling the rows under a sheet's `plot` heading never changes whether it's accepted, or any
     result.
+12. A blank line in a column of measurements never moves a value to another plot.
 
 ## Other rules
 - A variety is a whole number below 2^64, and 007 is the same variety as 7.
@@ -32,7 +33,8 @@
 - A plot outside all brackets is walked and compared, but is in no repeat.
 - A map with no plots is refused.
 - In finding an empty cell, a bracket counts as a word, and a no-break space as a space.
-- Any line break ends a line of the map, including a word processor's soft break or page break.
+- Any line break ends a line of a map or a plain list, including a word processor's soft break or
+  page break.
 - A measurement has at most 9 digits on each side of its decimal point, so that sums are exact. A
   longer one is refused and not rounded, and so is a decimal comma. Zeros that only pad it don't
   count, and it may have an exponent, as in 1.5e3.

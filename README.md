@@ -92,7 +92,12 @@ Give one for each plot, with `NA` for a plot that was lost. The file is one of t
   of those headings means something else in your sheet, rename it.
 - **A filled-in book with no `plot` heading,** in walking order. Each row's position and variety are
   checked against the walk, so a wrong corner or a sorted sheet is refused.
-- **A plain list of numbers** in walking order, separated by spaces or lines.
+- **A plain list of numbers** in walking order, separated by spaces or lines. If no line has more
+  than one value, it's a column, and a blank line anywhere above its last value is refused like an
+  empty cell. Lines end, and are blank, as in a map. Blank lines at the end are skipped.
+
+  If any line has several values, every blank line is skipped. So a plot that's left blank in such a
+  list shows only in the count, and a stray value, such as an average, would hide it.
 
 Nothing in a plain list, or in plot numbers alone, can show a wrong corner. So give the same
 `--from` and `--along` as for the book, or the values will go to the wrong plots.
@@ -166,7 +171,8 @@ The rules:
   path. It takes the rows (or columns) in order from the chosen corner, sets out away from that
   corner, and turns back after each planted one.
 - **The measurements.** They're accepted only if there's exactly one number or NA for each plot.
-  - A plain list needs nothing more, and its values go to the plots in walking order.
+  - A plain list's values go to the plots in walking order. A column also needs to have no blank
+    line above a value, and the value on its nth line goes to the nth plot.
   - A book with no `plot` heading also needs the walk's positions and varieties, in order. Each
     value goes to its own row's plot.
   - A sheet with that heading also needs each plot's number once and no other, and any `row`,
@@ -196,9 +202,10 @@ The rules:
   measurements that were accepted for that walk.
 
 Generated tests cover maps with brackets, names, paths, comments and any kind of line break, maps
-pasted with empty cells, books and numbered sheets whose rows were moved, dropped or added, books
-with extra columns and blank rows, and all three commands against slow models, from every corner and
-along rows and columns. A script runs a field of 40,000 plots, in walking order and sorted.
+pasted with empty cells, lists with blank lines, books and numbered sheets whose rows were moved,
+dropped or added, books with extra columns and blank rows, and all three commands against slow
+models, from every corner and along rows and columns. A script runs a field of 40,000 plots, in
+walking order and sorted.
 
 The proofs don't rule out a crash. Overflow, indexes, and that no digit is dropped when a number is
 printed, are checked at run time.

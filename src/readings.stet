@@ -23,6 +23,16 @@ spec fn is_column(lines: [Text]) -> Bool {
   every line in lines { unicode.words(line).size <= 1 }
 }
 
+spec fn is_blank_above_a_value(lines: [Text], index: Int) -> Bool {
+  0 <= index < lines.size
+    and unicode.words(lines[index]).is_empty()
+    and any below in index..lines.size { not unicode.words(lines[below]).is_empty() }
+}
+
+spec fn is_column_with_a_hole(lines: [Text]) -> Bool {
+  is_column(lines) and any index in 0..lines.size { is_blank_above_a_value(lines, index) }
+}
+
 // Plot numbers count from 1, and turns in the walk from 0. It's -1 if the row has no number.
 spec fn turn_of(entry: Entry) -> Int {
   if entry.plot?.to_u64() is some(number) { number - 1 } else { -1 }
@@ -53,11 +63,14 @@ spec fn is_by_number(readings: [Reading], entries: [Entry]) -> Bool {
 pub fn parse(text: Str, walk: [Plot]) -> List<Reading> {
   claim if succeeds { result.map(reading => reading.plot) == walk }
 
-  // A list is accepted if, and only if, it has one number or NA for each plot, and nothing else.
-  // Each plot gets the one that was written at its turn.
+  // A list is accepted if, and only if, it has one number or NA for each plot, and nothing else,
+  // and isn't a column with a hole. Each plot gets the one that was written at its turn.
   claim if not filled_book.is_book(text) {
-    words = text.lines().flat_map(line => unicode.words(line))
-    succeeds == (words.size == walk.size and every word in words { is_value(word) })
+    words = lines_of(text).flat_map(line => unicode.words(line))
+    succeeds
+        == (words.size == walk.size
+          and not is_column_with_a_hole(lines_of(text))
+          and every word in words { is_value(word) })
       and if succeeds {
         every i, word in words { result[i].value == value_of(word) }
       }
@@ -91,7 +104,7 @@ pub fn parse(text: Str, walk: [Plot]) -> List<Reading> {
 
   claim if filled_book.is_book(text) and succeeds { filled_book.entries(text) succeeds }
 
-  if not filled_book.is_book(text) { return pair_up(walk, parse_list(text)) }
+  if not filled_book.is_book(text) { return pair_up(walk, parse_list(lines_of(text))) }
 
   entries = filled_book.entries(text)
   if filled_book.is_numbered(text) { return pair_by_number(walk, entries) }
@@ -188,17 +201,36 @@ fn wrong_count(value_count: Int, plot_count: Int) -> Mistake {
   Mistake { line: none, message: "{values} for {plots}. Each plot needs one, or NA if it was lost" }
 }
 
-fn parse_list(text: Str) -> List<Measurement?> {
-  spec words = text.lines().flat_map(line => unicode.words(line))
-  claim succeeds == every word in words { is_value(word) }
-  claim if succeeds { result == words.map(word => value_of(word)) }
+spec fn is_line_for_line(values: [Measurement?], lines: [Text]) -> Bool {
+  every i, line in lines {
+    every word in unicode.words(line) { i < values.size and values[i] == value_of(word) }
+  }
+}
 
+fn parse_list(lines: [Text]) -> List<Measurement?> {
+  spec words = lines.flat_map(line => unicode.words(line))
+  claim succeeds == (not is_column_with_a_hole(lines) and every word in words { is_value(word) })
+  claim if succeeds { result == words.map(word => value_of(word)) }
+  claim if succeeds and is_column(lines) { is_line_for_line(result, lines) }
+
+  hole = first_hole(lines)
   var values = List<Measurement?>()
-  for index, line in text.lines() {
-    spec above = text.lines()[..index].flat_map(earlier => unicode.words(earlier))
+  for index, line in lines {
+    spec above = lines[..index].flat_map(earlier => unicode.words(earlier))
 
     invariant values == above.map(word => value_of(word))
     invariant every word in above { is_value(word) }
+    invariant if hole is some(at) { index <= at }
+    invariant if is_column(lines) and hole is none {
+      is_line_for_line(values, lines[..index])
+        and (values.size == index
+          or any blank in 0..index { unicode.words(lines[blank]).is_empty() })
+    }
+
+    if hole == index { fail empty_measurement(index + 1) }
+    prove if is_column(lines) and hole is none and not unicode.words(line).is_empty() {
+      every blank in 0..index { not is_blank_above_a_value(lines, blank) } and values.size == index
+    }
 
     for count, word in unicode.words(line) {
       spec done = above + unicode.words(line)[..count]
@@ -213,15 +245,22 @@ fn parse_list(text: Str) -> List<Measurement?> {
   values
 }
 
+// In a column, a blank line above a value stands where a plot's measurement should be.
+fn first_hole(lines: [Text]) -> Int? {
+  claim (result is not none) == is_column_with_a_hole(lines)
+  claim if result is some(index) { is_blank_above_a_value(lines, index) }
+
+  counts = lines.map(line => unicode.words(line).size)
+  if counts.any(count => count > 1) { return none }
+  last_value = try counts.find_last_where(count => count > 0)
+  counts[..last_value].find(0)
+}
+
 fn parse_value(word: Str, line: Int) -> Measurement? {
   claim succeeds == is_value(word)
   claim if succeeds { result == value_of(word) }
 
-  // An empty cell may have been overlooked, so it isn't taken for a lost plot.
-  if word.is_empty() {
-    fail Mistake { line, message: "the measurement is empty. Write NA if the plot was lost" }
-  }
-
+  if word.is_empty() { fail empty_measurement(line) }
   if word.equals_no_case_ascii("NA") { return none }
   value = amounts.parse_measurement(word) else fail Mistake {
     line,
@@ -229,4 +268,9 @@ fn parse_value(word: Str, line: Int) -> Measurement? {
   }
 
   value
+}
+
+// A blank may have been overlooked, so it isn't taken for a lost plot.
+fn empty_measurement(line: Int) -> Mistake {
+  Mistake { line, message: "the measurement is empty. Write NA if the plot was lost" }
 }

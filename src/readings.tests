@@ -22,8 +22,14 @@ test "a path takes no measurement, and a lost plot takes an NA" {
 test "too few or too many are refused" {
   advice = "Each plot needs one, or NA if it was lost"
   expect outcome("") == "0 measurements for 3 plots. {advice}"
-  expect outcome("1\n\n3") == "2 measurements for 3 plots. {advice}"
+  expect outcome("1\n3\n\n") == "2 measurements for 3 plots. {advice}"
   expect outcome("1 NA 2 3") == "4 measurements for 3 plots. {advice}"
+}
+
+test "a column's first mistake is given, whether it's a blank or a typo, before its count" {
+  expect outcome(each("1\n\n3", "1\n\n\n3\n4", "1\n\n3\nx"))
+    == "line 2: the measurement is empty. Write NA if the plot was lost"
+  expect outcome("x\n\n3\n4").starts_with(`line 1: "x" isn't NA`)
 }
 
 test "a typo is refused, and not skipped" {
