@@ -645,6 +645,39 @@ test "blank lines are skipped in a list with several values on a line" with scen
   })
 }
 
+test "a variety that was saved as 9.0 still shows a wrong corner" with scenarios {
+  with_tool(() => {
+    write_file("field.map", four_plots)
+    write_file("yields", "plot,variety,measurement\n1,9.0,4\n2,1.0,8\n3,2.0,2\n4,9.0,4\n")
+    expect run_command("rank field.map yields --from top-right") == refused(
+      "yields: line 3: the walk is at row 1 column 3, variety 2, but the book has variety 1.0. "
+        + "Check its order, the map, --from and --along"
+    )
+  })
+}
+
+const four_plots_compared = """
+  plot,row,column,repeat,variety,check,measurement,check_mean,difference,check_plots
+  1,1,1,,9,yes,4,6.0,-2.0,4
+  2,1,2,,1,no,8,5.0,3.0,1 4
+  3,1,3,,2,no,2,5.0,-3.0,1 4
+  4,1,4,,9,yes,6,4.0,2.0,1
+  """
+
+test "a book that was saved with points and zeros is accepted from its own corner" with scenarios {
+  with_tool(() => {
+    book = """
+      row,column,variety,measurement
+      1.0,1.0,9.0,4
+      1.0,2.0,1.00,8
+      1.0,3.0,02.0,2
+      1.0,4.0,9.0,6
+      """
+    expect compare_of(four_plots, book) == printed(four_plots_compared)
+    expect compare_of(four_plots, book, "--from top-right").exit_code == 2
+  })
+}
+
 test "a reader that goes away ends the tool with 141" with scenarios {
   with_tool(() => {
     process = start_command("book map --from top-left")

@@ -403,3 +403,9 @@ test "a sheet may name its varieties, but a whole book has to keep their numbers
   expect outcome("plot,variety,measurement\n2,Apache,2\n1,,1\n3,9,3") == "7=1 8=2 9=3"
   expect outcome(book.replace(",8,", each(",Apache,", ",,"))).starts_with("line 3: the walk is at")
 }
+
+test "a number that's too large for any plot contradicts its own" {
+  heading = each("row", "column", "variety")
+  expect outcome("plot,measurement,{heading}\n1,1,18446744073709551617\n2,2,\n3,3,")
+    .starts_with("line 2: the walk is at")
+}
