@@ -108,10 +108,22 @@ fn index_of(heading: Str, headings: [Text]) -> Int? {
   index
 }
 
+// A number is digits, however many, perhaps with a point and one or more zeros after them.
+spec fn number_in(cell: Text?) -> Int? {
+  (digits, decimals) = (try cell).cut('.')
+  if digits.is_empty() or any byte in digits.bytes { not byte.is_digit() } { return none }
+  if decimals is some(zeros) and (zeros.is_empty() or any byte in zeros.bytes { byte != '0' }) {
+    return none
+  }
+
+  value_of_digits(digits, 10)
+}
+
+// A row or a column may also be digits with a sign.
 pub spec fn Entry.is_for(self, plot: Plot) -> Bool {
-  (@row is some(row) and parsed_int(row) == plot.at.row)
-    and (@column is some(column) and parsed_int(column) == plot.at.column)
-    and (@variety is some(variety) and variety.to_u64() == plot.variety)
+  (@row is some(row) and (number_in(@row) else parsed_int(row)) == plot.at.row)
+    and (@column is some(column) and (number_in(@column) else parsed_int(column)) == plot.at.column)
+    and number_in(@variety) == plot.variety
 }
 
 // This catches a book that was made from another corner or another map, or was sorted without its
@@ -132,9 +144,9 @@ pub fn Entry.check_is_for(self, plot: Plot) {
 // anything in them, such as a variety's name, apart from a number that isn't the plot's.
 pub spec fn Entry.agrees_with(self, plot: Plot) -> Bool {
   if @row is not none and @column is not none and @variety is not none { return @is_for(plot) }
-  (if @row?.to_u64() is some(row) { row == plot.at.row })
-    and (if @column?.to_u64() is some(column) { column == plot.at.column })
-    and (if @variety?.to_u64() is some(variety) { variety == plot.variety })
+  (if number_in(@row) is some(row) { row == plot.at.row })
+    and (if number_in(@column) is some(column) { column == plot.at.column })
+    and (if number_in(@variety) is some(variety) { variety == plot.variety })
 }
 
 // A row's number may lead to the wrong plot, and its other cells are all that can show it.

@@ -409,3 +409,60 @@ test "a number that's too large for any plot contradicts its own" {
   expect outcome("plot,measurement,{heading}\n1,1,18446744073709551617\n2,2,\n3,3,")
     .starts_with("line 2: the walk is at")
 }
+
+// How a number was saved. With no zeros after it, it has no point.
+data Spelling { zeros_before: FewZeros, zeros_after: FewZeros }
+type FewZeros = Int where 0 <= it <= 2
+
+fn Spelling.text(self, number: i128) -> Text {
+  point = if @zeros_after > 0 { "." } else { "" }
+  "{"0".repeat(@zeros_before)}{number}{point}{"0".repeat(@zeros_after)}"
+}
+
+// Another number, which may look like the right one if a zero or a high bit is lost.
+type Miss = next | tenfold | wrapped
+
+fn Miss.instead_of(self, number: i128) -> i128 {
+  match self {
+    :next => number + 1
+    :tenfold => number * 10
+    :wrapped => number + (1 << 64)
+  }
+}
+
+type OneOfThree = Int where 0 <= it <= 2
+data WrongCell { turn: OneOfThree, heading: OneOfThree, miss: Miss }
+
+test "a sheet is refused just when a number in it isn't its plot's, however it's written" (
+  is_numbered: Bool,
+  is_left_out: [Bool; 3],
+  cells: [[Spelling; 3]; 3],
+  wrong: WrongCell?,
+) {
+  // A heading is left out by renaming it, which only a numbered sheet can afford.
+  is_read = is_left_out.map(is_out => not (is_numbered and is_out))
+  var text = if is_numbered { "plot,measurement" } else { "turn,measurement" }
+  for index, heading in ["row", "column", "variety"] {
+    text += if is_read[index] { ",{heading}" } else { ",notes" }
+  }
+
+  map = "10 | 1 18446744073709551615"
+  for turn, plot in field_map.parse(map).field.plots() {
+    text += "\n{turn + 1},{turn + 4}"
+    for index, right in [i128(plot.at.row), plot.at.column, plot.variety] {
+      number = if wrong is some(cell) and (cell.turn, cell.heading) == (turn, index) {
+        cell.miss.instead_of(right)
+      } else {
+        right
+      }
+
+      text += ",{cells[turn][index].text(number)}"
+    }
+  }
+
+  if wrong is some(cell) and is_read[cell.heading] {
+    expect outcome(text, map).starts_with("line {cell.turn + 2}: the walk is at")
+  } else {
+    expect outcome(text, map) == "10=4 1=5 18446744073709551615=6"
+  }
+}
