@@ -43,7 +43,7 @@
   headings. It needs `measurement`, and either `plot` or all of `row`, `column` and `variety`. None
   of those five may come twice. Other columns are ignored.
 - A sheet with `plot` and all of `row`, `column` and `variety` is a whole book, and each of those
-  cells has to be its plot's. With only one or two of them, just the cells that are digits have to
+  cells has to be its plot's. With only one or two of them, just the cells that are numbers have to
   be, so a variety's name or an empty cell is let through.
 - Under a `plot` heading, a row too many is refused for its number, which has to be repeated or
   outside the walk, and not for the count.

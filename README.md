@@ -88,8 +88,8 @@ Give one for each plot, with `NA` for a plot that was lost. The file is one of t
 
   If the sheet has all of `row`, `column` and `variety`, each of those cells has to be its plot's.
   So a filled-in book is refused for a wrong corner, however it's sorted. If it has only one or two
-  of them, just the cells that are all digits are checked, and not a name, a blank or `90.0`. If one
-  of those headings means something else in your sheet, rename it.
+  of them, just the cells that are numbers are checked, and not a name or a blank. If one of those
+  headings means something else in your sheet, rename it.
 - **A filled-in book with no `plot` heading,** in walking order. Each row's position and variety are
   checked against the walk, so a wrong corner or a sorted sheet is refused.
 - **A plain list of numbers** in walking order, separated by spaces or lines. If no line has more
@@ -98,6 +98,9 @@ Give one for each plot, with `NA` for a plot that was lost. The file is one of t
 
   If any line has several values, every blank line is skipped. So a plot that's left blank in such a
   list shows only in the count, and a stray value, such as an average, would hide it.
+
+Under `row`, `column` or `variety`, a number is digits, with or without a point and zeros after
+them. So `90.0` is 90 there, but not under `plot`.
 
 Nothing in a plain list, or in plot numbers alone, can show a wrong corner. So give the same
 `--from` and `--along` as for the book, or the values will go to the wrong plots.

@@ -131,9 +131,9 @@ pub spec fn Entry.is_for(self, plot: Plot) -> Bool {
 pub fn Entry.check_is_for(self, plot: Plot) {
   claim succeeds == @is_for(plot)
 
-  if @row?.to_int() == plot.at.row
-      and @column?.to_int() == plot.at.column
-      and @variety?.to_u64() == plot.variety {
+  if (digits_in(@row) else @row)?.to_int() == plot.at.row
+      and (digits_in(@column) else @column)?.to_int() == plot.at.column
+      and digits_in(@variety)?.to_u64() == plot.variety {
     return
   }
 
@@ -162,8 +162,17 @@ pub fn Entry.check_agrees_with(self, plot: Plot) {
   }
 }
 
+// Digits that are too many for a u64 are no plot's.
 fn is_other_number(cell: Text?, expected: i128) -> Bool {
-  cell?.to_u64() is some(number) and number != expected
+  digits_in(cell) is some(digits) and not (digits.to_u64() is some(number) and number == expected)
+}
+
+// Returns none unless the cell is a whole number. A script may have saved 9 as 9.0.
+fn digits_in(cell: Text?) -> Text? {
+  (digits, decimals) = (try cell).cut('.')
+  zeros = decimals else "0"
+  is_whole = digits.bytes.all(byte => byte.is_digit()) and zeros.bytes.all(byte => byte == '0')
+  if is_whole and not digits.is_empty() and not zeros.is_empty() { digits } else { none }
 }
 
 fn Entry.mismatch(self, plot: Plot) -> Mistake {

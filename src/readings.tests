@@ -410,6 +410,16 @@ test "a number that's too large for any plot contradicts its own" {
     .starts_with("line 2: the walk is at")
 }
 
+test "a cell that's nearly a number is never taken for its plot's, or for another's" {
+  cell = each("3.", "3.5", "3.01", "3.0.0", "3e0", "+3.0", "3. 0", ".0")
+  expect outcome(unnumbered.replace("2,1,3", "2,1,{cell}")).starts_with("line 3: the walk is at")
+  expect outcome("plot,measurement,column\n1,1,{cell}\n2,2,\n3,3,") == "7=1 8=2 9=3"
+}
+
+test "a book with no plot numbers may sign its rows and columns" {
+  expect outcome(unnumbered.replace("2,1,3", "2,+1,+3")) == "7=4.5 8=lost 9=6"
+}
+
 // How a number was saved. With no zeros after it, it has no point.
 data Spelling { zeros_before: FewZeros, zeros_after: FewZeros }
 type FewZeros = Int where 0 <= it <= 2
