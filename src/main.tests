@@ -678,6 +678,16 @@ test "a book that was saved with points and zeros is accepted from its own corne
   })
 }
 
+test "a no-break space after a heading doesn't hide a wrong corner" with scenarios {
+  with_tool(() => {
+    sheet = "plot,variety\u{a0},measurement\n1,9,4\n2,1,8\n3,2,2\n4,9,4\n"
+    expect compare_of(four_plots, sheet, "--from top-right") == refused(
+      "yields: line 3: the walk is at row 1 column 3, variety 2, but the book has variety 1. "
+        + "Check its order, the map, --from and --along"
+    )
+  })
+}
+
 test "a reader that goes away ends the tool with 141" with scenarios {
   with_tool(() => {
     process = start_command("book map --from top-left")

@@ -108,6 +108,16 @@ test "a book's columns are found by their headings" {
   expect outcome(unnumbered.replace("row", "range")) == `no column is headed "row"`
 }
 
+test "what's ignored around a cell is ignored around a heading" {
+  space = each(" ", "\u{a0}", "\u{85}", "\u{2007}", "\u{202f}", "\u{3000}")
+  separator = each(",", ";", "\t", "|")
+  rows =
+    each(book, unnumbered).lines().map(line => line.split(',').map(cell => "{space}{cell}{space}"))
+  text = rows.map(cells => cells.join(separator)).join("\n")
+  expect outcome(text) == "7=4.5 8=lost 9=6"
+  expect outcome(text.replace("8", "9")).starts_with("line 3: the walk is at")
+}
+
 // The book with more columns in front, which have these headings and the same cells in every row.
 fn with_extra_columns(headings: Str, cells: Str) -> Text {
   "{headings}," + book.replace("\n", "\n{cells},")
@@ -120,7 +130,7 @@ test "an extra column may have any heading" {
 
 test "a needed heading can't be on two columns" {
   heading = each("plot", "row", "column", "variety", "measurement")
-  expect outcome(with_extra_columns(" {heading.upper_ascii()}", "1"))
+  expect outcome(with_extra_columns("{each(" ", "\u{a0}")}{heading.upper_ascii()}", "1"))
     == "more than one column is headed \"{heading}\""
 }
 
