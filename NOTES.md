@@ -42,6 +42,7 @@
 - A sheet may be saved with commas, semicolons, tabs or bars. Its first row that isn't blank has the
   headings. It needs `measurement`, and either `plot` or all of `row`, `column` and `variety`. None
   of those five may come twice. Other columns are ignored.
+- Any space around a heading or a cell is ignored, including a no-break space.
 - A sheet with `plot` and all of `row`, `column` and `variety` is a whole book, and each of those
   cells has to be its plot's. With only one or two of them, just the cells that are numbers have to
   be, so a variety's name or an empty cell is let through.

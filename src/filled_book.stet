@@ -82,7 +82,7 @@ fn headings_with(text: Str, separator: csv.Separator) -> List<Text> {
 
 fn read_headings(edit reader: csv.Reader) -> List<Text> {
   if not next_filled_row(edit reader) { return [] }
-  reader.row.map(heading => heading.trim().lower_ascii())
+  reader.row.map(heading => unicode.trim(heading).lower_ascii())
 }
 
 // Passes over blank rows, since spreadsheets often save a few. Returns false at the end.
