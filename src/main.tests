@@ -472,6 +472,52 @@ test "rank reports the map, then its unused checks in rising order, in every for
   })
 }
 
+fn too_few_checks(count: Int) -> Text {
+  "only {count} check plots to adjust by, so new varieties are ranked on plain means. "
+    + "Try a smaller --nearest"
+}
+
+test "rank reports having no more check plots than --nearest, and compare doesn't" with scenarios {
+  with_tool(() => {
+    (map, yields) = ("checks: 9\n9 1 . . . 2 9\n", "8 8 5 4")
+    expect rank_of(map, yields, "--nearest {each(2, 3)}") == warned([too_few_checks(2)], """
+      rank,variety,check,measured,lost,mean,adjusted,vs_checks
+      1,1,no,1,0,8.0,8.0,2.0
+      2,9,yes,2,0,6.0,6.0,0.0
+      3,2,no,1,0,5.0,5.0,-1.0
+      """)
+
+    nearer = rank_of(map, yields, "--nearest 1")
+    expect nearer.exit_code == 0 and nearer.stdout.lines()[1] == "1,2,no,1,0,5.0,7.0,1.0"
+    expect compare_of(map, yields).exit_code == 0
+  })
+}
+
+test "a lost check plot isn't one to adjust by" with scenarios {
+  with_tool(() => {
+    result = rank_of("checks: 9\n9 1 9 . 9 2 9\n", "8\n8\n6\nNA\n5\n4\n\n\n")
+    expect result == warned([too_few_checks(3)], """
+      rank,variety,check,measured,lost,mean,adjusted,vs_checks
+      1,1,no,1,0,8.0,8.0,2.0
+      2,9,yes,3,1,6.0,6.0,0.0
+      3,2,no,1,0,5.0,5.0,-1.0
+      """)
+  })
+}
+
+test "having few check plots is reported last, and a lone check plot isn't counted" with scenarios {
+  with_tool(() => {
+    options = "--nearest 2 --format {each(sheets.Format.all).name}"
+    result = rank_of("checks: 7 8 9\n9 1 8 9", "4 5 6 7", options)
+    expect result.exit_code == 1 and result.stdout != ""
+    expect result.stderr.lines() == [
+      "fieldbook: check 7 is declared but isn't on the map",
+      "fieldbook: check 8 has fewer than two measured plots, so it adjusts nothing",
+      "fieldbook: {too_few_checks(2)}",
+    ]
+  })
+}
+
 test "a field that was wholly lost is still listed" with scenarios {
   with_tool(() => {
     warning = "no checks to adjust by, so plain means are ranked"
