@@ -100,8 +100,12 @@ pub fn Trial.reports(self) -> Text {
     }
   }
 
-  if @plots.all(each => @surplus(each) is none) {
+  count = @plots.count(each => @surplus(each) is not none)
+  if count == 0 {
     text += "fieldbook: no checks to adjust by, so plain means are ranked\n"
+  } else if count <= @wanted {
+    text += "fieldbook: only {count} check plots to adjust by, so new varieties are ranked on "
+      + "plain means. Try a smaller --nearest\n"
   }
 
   text

@@ -38,6 +38,10 @@ spec fn has_surplus(field: Field, readings: [Reading], reading: Reading) -> Bool
     and measurements_of(readings, reading.plot.variety).size >= 2
 }
 
+pub spec fn count_surpluses(field: Field, readings: [Reading]) -> Int {
+  readings.count(reading => has_surplus(field, readings, reading))
+}
+
 // Whether this is the value less the exact mean of `own`, rounded once.
 spec fn is_surplus(
   surplus: Amount,

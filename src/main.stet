@@ -204,6 +204,16 @@ fn rank(map: cli.File, measurements: cli.File, options: RankOptions) -> Output {
       and warns_last_of(result.warnings, parsed, ground.find_shortfalls(parsed.field, accepted))
   }
 
+  // With no more check plots to adjust by than were asked for, there's a warning besides the map's.
+  claim if succeeds {
+    last field_map.parse returned parsed
+      and last readings.parse returned accepted
+      and if ground.count_surpluses(parsed.field, accepted) <= options.nearest {
+        result.warnings.size
+          > slips.find_slips(parsed).size + repeats.find_faults(parsed.field).size
+      }
+  }
+
   drawn = read_typed(map, field_map.parse)
   field = drawn.field
   plots = walk.plots_in_order(field, walk.Route { start: options.start, along: options.along })
