@@ -24,6 +24,7 @@
 11. Shuffling the rows under a sheet's `plot` heading never changes whether it's accepted, or any
     result.
 12. A blank line in a column of measurements never moves a value to another plot.
+13. I'm told whenever `rank` has no more check plots to adjust by than `--nearest`.
 
 ## Other rules
 - A variety is a whole number below 2^64, and 007 is the same variety as 7.

@@ -150,7 +150,10 @@ measurement. A lost plot has a ground, and NA as its adjusted measurement.
 
 After the map's reports, `rank` reports each check variety on the map that has fewer than two
 measured plots, in rising order. Then, if no check has two, it reports that plain means are ranked.
-The output is still written, and the exit code is 1.
+If some plots have a surplus, but no more of them than `--nearest`, it reports their count last,
+since every new variety then uses them all, and they average 0. The output is still written, and the
+exit code is 1. That report goes by the count alone, so it isn't given if it's ties that make a plot
+use them all.
 
 ## What's proved, and what's tested
 The rules below are proved for every input, apart from what follows "Only tested". The proofs cover
@@ -194,7 +197,8 @@ The rules:
   mean. Only tested: the report of plots that have no check.
 - **The ground.** Each surplus, ground and adjusted measurement is as the three steps say, rounding
   included. Just the checks on the map that have fewer than two measured plots are reported. The
-  means are called plain if, and only if, no plot has a surplus.
+  means are called plain if, and only if, no more plots have a surplus than `--nearest`. If any
+  have, that report gives their true count, and comes last.
 - **The ranking.** Every variety on the map is listed exactly once, and its counts and means are of
   all its own plots and no others. The order, the ranks and `vs_checks` are as given above, and no
   variety ranks ahead of one with a better `adjusted`. Adding the same whole number to every

@@ -15,8 +15,8 @@ pub data AdjustedPlot { reading: Reading, ground: Amount, adjusted: Amount? }
 // The plots are in walking order. The places are those that every mean is rounded to.
 pub data Adjustment { plots: List<AdjustedPlot>, places: Places }
 
-// Why the ground is judged by fewer checks than the map has, or by none.
-pub type Shortfall = too_few_plots(Variety) | no_checks
+// Why the ground is judged by fewer checks than the map has, or by none, or is alike for all.
+pub type Shortfall = too_few_plots(Variety) | no_checks | few_surpluses(count: Int)
 
 pub Shortfall is Shown {
   fn text(self) -> Text {
@@ -24,6 +24,8 @@ pub Shortfall is Shown {
       :too_few_plots(variety) =>
         "check {variety} has fewer than two measured plots, so it adjusts nothing"
       :no_checks => "no checks to adjust by, so plain means are ranked"
+      :few_surpluses(count) => "only {count.with_noun("check plot", "check plots")} to adjust by, "
+        + "so new varieties are ranked on plain means. Try a smaller --nearest"
     }
   }
 }
@@ -140,7 +142,7 @@ fn surplus_over(value: Measurement, own: [Measurement], places: Places) -> Amoun
   amounts.rounded_mean(own.map(other => value - other), places)
 }
 
-pub fn find_shortfalls(field: Field, readings: [Reading]) -> List<Shortfall> {
+pub fn find_shortfalls(field: Field, readings: [Reading], wanted: Wanted) -> List<Shortfall> {
   // Just those check varieties on the map are reported that have fewer than two measured plots.
   claim every variety: Variety {
     result.has(:too_few_plots(variety))
@@ -151,6 +153,14 @@ pub fn find_shortfalls(field: Field, readings: [Reading]) -> List<Shortfall> {
   claim result.has(:no_checks)
     == every reading in readings { not has_surplus(field, readings, reading) }
 
+  // If some plots have one, but no more than are wanted, their count is reported, and comes last.
+  spec total = count_surpluses(field, readings)
+  claim every count: Int {
+    result.has(:few_surpluses(count)) == (count == total and 0 < total <= wanted)
+  }
+
+  claim if 0 < total <= wanted { result.last() is some(:few_surpluses(_)) }
+
   measured = check_measurements(field, readings)
   unused = short_checks(measured)
   var shortfalls = unused.map(variety => Shortfall.too_few_plots(variety))
@@ -158,7 +168,18 @@ pub fn find_shortfalls(field: Field, readings: [Reading]) -> List<Shortfall> {
     shortfalls.has(:too_few_plots(variety)) == unused.has(variety)
   }
 
-  if measured.all((_, own) => own.size < plots_needed) { shortfalls.push(:no_checks) }
+  surplus_count = readings.count(reading => {
+    reading.value is not none
+      and measured.get(reading.plot.variety) is some(own)
+      and own.size >= plots_needed
+  })
+
+  if surplus_count == 0 {
+    shortfalls.push(:no_checks)
+  } else if surplus_count <= wanted {
+    shortfalls.push(:few_surpluses(surplus_count))
+  }
+
   shortfalls
 }
 

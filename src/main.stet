@@ -201,7 +201,11 @@ fn rank(map: cli.File, measurements: cli.File, options: RankOptions) -> Output {
   claim if succeeds {
     last field_map.parse returned parsed
       and last readings.parse returned accepted
-      and warns_last_of(result.warnings, parsed, ground.find_shortfalls(parsed.field, accepted))
+      and warns_last_of(
+        result.warnings,
+        parsed,
+        ground.find_shortfalls(parsed.field, accepted, options.nearest),
+      )
   }
 
   // With no more check plots to adjust by than were asked for, there's a warning besides the map's.
@@ -220,7 +224,7 @@ fn rank(map: cli.File, measurements: cli.File, options: RankOptions) -> Output {
   taken = read_typed(measurements, text => readings.parse(text, plots))
   adjustment = ground.adjust(field, taken, options.nearest)
   standings = ranking.rank(field, adjustment, options.best)
-  shortfalls = ground.find_shortfalls(field, taken)
+  shortfalls = ground.find_shortfalls(field, taken, options.nearest)
   Output {
     sheet: sheets.ranks(field, adjustment, standings, options.format),
     warnings: map_warnings(drawn) + shortfalls.map(shortfall => "{shortfall}"),
