@@ -734,6 +734,36 @@ test "a no-break space after a heading doesn't hide a wrong corner" with scenari
   })
 }
 
+test "a whole book with plot numbers may have names and blanks" with scenarios {
+  with_tool(() => {
+    book = """
+      plot\u{a0},row,column,variety,\u{a0}measurement
+      4,1,4,Chinook,6
+      1,1,1,Chinook,4
+      2,,2,1,8
+      3,1,3,,2
+      """
+    expect compare_of(four_plots, book) == printed(four_plots_compared)
+  })
+}
+
+test "a book that names its varieties still shows a wrong corner" with scenarios {
+  with_tool(() => {
+    book = """
+      plot,row,column,variety,measurement
+      1,1,1,Chinook,4
+      2,1,2,Avalon,8
+      3,1,3,Brock,2
+      4,1,4,Chinook,6
+      """
+    expect compare_of(four_plots, book) == printed(four_plots_compared)
+    expect compare_of(four_plots, book, "--from top-right") == refused(
+      "yields: line 2: the walk is at row 1 column 4, variety 9, but the book has row 1 column 1, "
+        + "variety Chinook. Check its order, the map, --from and --along"
+    )
+  })
+}
+
 test "a reader that goes away ends the tool with 141" with scenarios {
   with_tool(() => {
     process = start_command("book map --from top-left")
