@@ -140,10 +140,9 @@ pub fn Entry.check_is_for(self, plot: Plot) {
   fail @mismatch(plot)
 }
 
-// A whole book's row has to be for the plot. A sheet that has only some of those columns may have
-// anything in them, such as a variety's name, apart from a number that isn't the plot's.
+// A numbered sheet may have anything in these cells, such as a variety's name, apart from a number
+// that isn't the plot's.
 pub spec fn Entry.agrees_with(self, plot: Plot) -> Bool {
-  if @row is not none and @column is not none and @variety is not none { return @is_for(plot) }
   (if number_in(@row) is some(row) { row == plot.at.row })
     and (if number_in(@column) is some(column) { column == plot.at.column })
     and (if number_in(@variety) is some(variety) { variety == plot.variety })

@@ -409,9 +409,11 @@ test "a sheet with only some of a book's columns is refused if a number in them 
       + "Check its order, the map, --from and --along"
 }
 
-test "a sheet may name its varieties, but a whole book has to keep their numbers" {
+test "a sheet may name its varieties, but a book with no plot numbers has to keep theirs" {
   expect outcome("plot,variety,measurement\n2,Apache,2\n1,,1\n3,9,3") == "7=1 8=2 9=3"
-  expect outcome(book.replace(",8,", each(",Apache,", ",,"))).starts_with("line 3: the walk is at")
+  cell = each(",Apache,", ",,")
+  expect outcome(book.replace(",8,", cell)) == "7=4.5 8=lost 9=6"
+  expect outcome(unnumbered.replace(",8,", cell)).starts_with("line 3: the walk is at")
 }
 
 test "a number that's too large for any plot contradicts its own" {
@@ -484,5 +486,31 @@ test "a sheet is refused just when a number in it isn't its plot's, however it's
     expect outcome(text, map).starts_with("line {cell.turn + 2}: the walk is at")
   } else {
     expect outcome(text, map) == "10=4 1=5 18446744073709551615=6"
+  }
+}
+
+// What a cell under `row`, `column` or `variety` holds.
+type Written = right(Spelling) | wrong(Miss, Spelling) | name | blank
+
+fn Written.text(self, number: i128) -> Text {
+  match self {
+    :right(spelling) => spelling.text(number)
+    :wrong(miss, spelling) => spelling.text(miss.instead_of(number))
+    :name => "Chinook {number}"
+    :blank => ""
+  }
+}
+
+test "each cell is judged by itself, and only plot numbers excuse a name or a blank" (
+  cells: [Written; 3],
+) {
+  row = "1,4,{cells[0].text(1)},{cells[1].text(2)},{cells[2].text(7)}"
+  numbered = outcome("plot,measurement,row,column,variety\n{row}", ". 7")
+  in_order = outcome("turn,measurement,row,column,variety\n{row}", ". 7")
+  for (result, is_accepted) in [
+    (numbered, not cells.any(cell => cell is :wrong(_, _))),
+    (in_order, cells.all(cell => cell is :right(_))),
+  ] {
+    expect if is_accepted { result == "7=4" } else { result.starts_with("line 2: the walk is at") }
   }
 }
