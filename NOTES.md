@@ -1,11 +1,7 @@
 # Notes
 
 ## Open questions
-- Should a sheet be refused if its `plot` numbers disagree with its `row`, `column` or `variety`?
-  The ticket on plot numbers says to take any sheet with `plot` and `measurement`. But a book that's
-  read from the wrong corner would then give its measurements to the wrong plots, against rule 3.
-  So it's still refused. The cost is that a logger's own numbering, under one of those three
-  headings, is refused too until that heading is changed.
+None.
 
 ## Rules that must always hold
 1. Every planted plot is in the walk exactly once, at its place on the map, and no path or ditch is.
@@ -25,6 +21,8 @@
     result.
 12. A blank line in a column of measurements never moves a value to another plot.
 13. I'm told whenever `rank` has no more check plots to adjust by than `--nearest`.
+14. A sheet is refused whenever a number under `row`, `column` or `variety` contradicts its plot,
+    whatever its other cells hold.
 
 ## Other rules
 - A variety is a whole number below 2^64, and 007 is the same variety as 7.
@@ -44,9 +42,7 @@
   headings. It needs `measurement`, and either `plot` or all of `row`, `column` and `variety`. None
   of those five may come twice. Other columns are ignored.
 - Any space around a heading or a cell is ignored, including a no-break space.
-- A sheet with `plot` and all of `row`, `column` and `variety` is a whole book, and each of those
-  cells has to be its plot's. With only one or two of them, just the cells that are numbers have to
-  be, so a variety's name or an empty cell is let through.
+- In a book with no `plot` heading, a row or a column may also be digits with a plus sign.
 - Under a `plot` heading, a row too many is refused for its number, which has to be repeated or
   outside the walk, and not for the count.
 - A row of a sheet that has more or fewer cells than the headings is refused, unless it's blank. So

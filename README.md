@@ -86,10 +86,10 @@ Give one for each plot, with `NA` for a plot that was lost. The file is one of t
   `--along`. A plot number is written in digits, and 007 is plot 7. The sheet is refused if a number
   isn't in the walk, comes twice or is missing.
 
-  If the sheet has all of `row`, `column` and `variety`, each of those cells has to be its plot's.
-  So a filled-in book is refused for a wrong corner, however it's sorted. If it has only one or two
-  of them, just the cells that are numbers are checked, and not a name or a blank. If one of those
-  headings means something else in your sheet, rename it.
+  Each number under `row`, `column` or `variety` has to be its plot's, so a filled-in book is
+  refused for a wrong corner, however it's sorted. Any other cell there isn't checked, such as a
+  name, a blank, `-1` or `2.5`. If one of those headings means something else in your sheet, rename
+  it.
 - **A filled-in book with no `plot` heading,** in walking order. Each row's position and variety are
   checked against the walk, so a wrong corner or a sorted sheet is refused.
 - **A plain list of numbers** in walking order, separated by spaces or lines. If no line has more
@@ -181,9 +181,10 @@ The rules:
     line above a value, and the value on its nth line goes to the nth plot.
   - A book with no `plot` heading also needs the walk's positions and varieties, in order. Each
     value goes to its own row's plot.
-  - A sheet with that heading also needs each plot's number once and no other, and any `row`,
-    `column` or `variety` has to agree with it, as described above. Each value goes to the plot with
-    its number, and shuffling the rows changes neither that nor whether the sheet is accepted.
+  - A sheet with that heading also needs each plot's number once and no other, and each number
+    under `row`, `column` or `variety` has to be that plot's, whatever the other cells hold. Each
+    value goes to the plot with its number, and shuffling the rows changes neither that nor whether
+    the sheet is accepted.
 
   A file that has what it needs is accepted, unless it's refused for its CSV, as with a missing or
   doubled heading, a stray quotation mark, or a row with too many or too few cells. Only tested:
@@ -210,9 +211,9 @@ The rules:
 
 Generated tests cover maps with brackets, names, paths, comments and any kind of line break, maps
 pasted with empty cells, lists with blank lines, books and numbered sheets whose rows were moved,
-dropped or added, books with extra columns and blank rows, and all three commands against slow
-models, from every corner and along rows and columns. A script runs a field of 40,000 plots, in
-walking order and sorted.
+dropped or added, books with extra columns and blank rows, cells with names, blanks or padded
+numbers, and all three commands against slow models, from every corner and along rows and columns.
+A script runs a field of 40,000 plots, in walking order and sorted.
 
 The proofs don't rule out a crash. Overflow, indexes, and that no digit is dropped when a number is
 printed, are checked at run time.

@@ -152,9 +152,7 @@ pub spec fn Entry.agrees_with(self, plot: Plot) -> Bool {
 pub fn Entry.check_agrees_with(self, plot: Plot) {
   claim succeeds == @agrees_with(plot)
 
-  if @row is not none and @column is not none and @variety is not none {
-    @check_is_for(plot)
-  } else if is_other_number(@row, plot.at.row)
+  if is_other_number(@row, plot.at.row)
       or is_other_number(@column, plot.at.column)
       or is_other_number(@variety, plot.variety) {
     fail @mismatch(plot)
