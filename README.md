@@ -65,11 +65,17 @@ A report changes nothing on standard output, and the exit code is 1.
   whose brackets were forgotten isn't checked. One report gives their count and the first in reading
   order. Checks aren't counted.
 
-Two slips aren't reported, so look for them yourself:
+These slips aren't reported, so look for them yourself:
 
-- `#3 4`, with the `#` touching the first plot, is a quiet comment, and its plots are left out.
+- `#3 4`, with the `#` touching the first plot, is a quiet comment, and its plots are left out. So
+  are `# 4 5 ditch` and `# 4 5#`.
 - A line of only tabs, such as a spreadsheet's wholly empty row, is blank and not a path. So the
   rows below it move up.
+- A mistyped check isn't noticed if the wrong number is another variety on the map, as with
+  `checks: 90 19` for `90 91` in a nursery that has a 19. That variety is taken for the check.
+- Column numbers that are typed above the field become a row of plots.
+- So do checks on the line after `checks:`, if they're as many as a row's cells.
+- Staggered rows that are indented with spaces slide left.
 
 ## The measurements
 Give one for each plot, with `NA` for a plot that was lost. The file is one of these:
