@@ -42,6 +42,29 @@ awk 'BEGIN {
 cut -d, -f1,7 sorted > logged
 "$PROGRAM" rank map logged --from bottom-right --along columns | cmp - ranks
 
+# So they are for a column, and for a book that a script saved with points and its check's name.
+sed 1d filled | cut -d, -f7 > column
+"$PROGRAM" compare map column --from bottom-right --along columns | cmp - results
+awk -F, -v OFS=, 'NR > 1 { $2 = $2 ".0"; $3 = $3 ".0"; $5 = $6 == "yes" ? "Chinook" : $5 ".0" } 1' \
+  sorted > scripted
+"$PROGRAM" compare map scripted --from bottom-right --along columns | cmp - results
+
+# A blank near the foot of the column is refused, though the count is right.
+awk 'NR == 40000 { print "" } 1' column > holed
+code=0
+"$PROGRAM" compare map holed --from bottom-right --along columns > results 2> err || code=$?
+[ "$code" -eq 2 ]
+[ ! -s results ]
+grep -qF 'line 40000: the measurement is empty' err
+
+# Asking for all 4,000 check plots is reported. On even ground it changes no rank.
+code=0
+"$PROGRAM" rank map column --from bottom-right --along columns --nearest 4000 > plain 2> err ||
+  code=$?
+[ "$code" -eq 1 ]
+cmp plain ranks
+grep -qF 'only 4,000 check plots to adjust by' err
+
 # One measurement too many is noticed at this size too, in an unnumbered book and in a list.
 tail -n 1 filled | cat filled - > long-sheet
 sed '1s/plot/turn/' long-sheet > long-book
