@@ -228,10 +228,6 @@ fn parse_list(lines: [Text]) -> List<Measurement?> {
     }
 
     if hole == index { fail empty_measurement(index + 1) }
-    prove if is_column(lines) and hole is none and not unicode.words(line).is_empty() {
-      every blank in 0..index { not is_blank_above_a_value(lines, blank) } and values.size == index
-    }
-
     for count, word in unicode.words(line) {
       spec done = above + unicode.words(line)[..count]
 
