@@ -15,7 +15,7 @@ pub data AdjustedPlot { reading: Reading, ground: Amount, adjusted: Amount? }
 // The plots are in walking order. The places are those that every mean is rounded to.
 pub data Adjustment { plots: List<AdjustedPlot>, places: Places }
 
-// Why the ground is judged by fewer checks than the map has, or by none, or is alike for all.
+// Why the ground is judged by fewer checks than the map has, by none, or by too few plots to vary.
 pub type Shortfall = too_few_plots(Variety) | no_checks | few_surpluses(count: Int)
 
 pub Shortfall is Shown {
@@ -149,7 +149,7 @@ pub fn find_shortfalls(field: Field, readings: [Reading], wanted: Wanted) -> Lis
       == (is_check_on_map(field, readings, variety) and measurements_of(readings, variety).size < 2)
   }
 
-  // The means are said to be plain if, and only if, no plot has a surplus.
+  // There are said to be no checks to adjust by if, and only if, no plot has a surplus.
   claim result.has(:no_checks)
     == every reading in readings { not has_surplus(field, readings, reading) }
 
