@@ -96,8 +96,9 @@ Give one for each plot, with `NA` for a plot that was lost. The file is one of t
   refused for a wrong corner, however it's sorted. Any other cell there isn't checked, such as a
   name, a blank, `-1` or `2.5`. If one of those headings means something else in your sheet, rename
   it.
-- **A filled-in book with no `plot` heading,** in walking order. Each row's position and variety are
-  checked against the walk, so a wrong corner or a sorted sheet is refused.
+- **A filled-in book with no `plot` heading,** in walking order. It needs `row`, `column`,
+  `variety` and `measurement`. Each row's position and variety are checked against the walk, so a
+  wrong corner or a sorted sheet is refused.
 - **A plain list of numbers** in walking order, separated by spaces or lines. If no line has more
   than one value, it's a column, and a blank line anywhere above its last value is refused like an
   empty cell. Lines end, and are blank, as in a map. Blank lines at the end are skipped.
