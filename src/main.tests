@@ -764,6 +764,116 @@ test "a book that names its varieties still shows a wrong corner" with scenarios
   })
 }
 
+test "repeats that lie side by side are walked and checked" with scenarios {
+  with_tool(() => {
+    write_file("field.map", "checks: 9\n[A: 1 2] | [B: 9 1]\n[A: 9 3] | [B: 2 2]\n")
+    warnings = [
+      "variety 2 is in repeat B more than once: row 2 column 4, row 2 column 5",
+      "variety 3 is missing from repeat B",
+    ]
+    result = run_command("book field.map --from bottom-right --along columns --format table")
+    expect result == warned(warnings, """
+      plot  row  column  repeat  variety  check  measurement
+         1    2       5       B        2     no
+         2    1       5       B        1     no
+         3    1       4       B        9    yes
+         4    2       4       B        2     no
+         5    2       2       A        3     no
+         6    1       2       A        2     no
+         7    1       1       A        1     no
+         8    2       1       A        9    yes
+      """)
+  })
+}
+
+test "a book's grid keeps the paths and the bare ground" with scenarios {
+  with_tool(() => {
+    write_file("field.map", "checks: 90\n . 1 | 90\n~~~~~~~~~\n90 2 |  3\n 4 . |  5\n")
+    expect run_command("book field.map --from top-right --format grid") == printed("""
+      Plot numbers (* is a check)
+      row  c1   c2   c3   c4
+        1   .    2    |    1*
+        2   ~    ~    ~    ~
+        3   3*   4    |    5
+        4   7    .    |    6
+      """)
+  })
+}
+
+test "a short row is refused, even below a path" with scenarios {
+  with_tool(() => {
+    expect book_of("checks: 9\n9 1 | 2\n-------\n3 4 9\n") == refused(
+      "field.map: line 4: this row has 3 cells, but line 2 has 4. Mark bare ground with a dot"
+    )
+  })
+}
+
+test "a table shows measurements alike, however they were written" with scenarios {
+  with_tool(() => {
+    (map, yields) = ("checks: 8 9\n8 1 9\n2 3 4\n9 5 8\n", "1e1 12 11\nna 9 -2\n010 1.5e1 10.00\n")
+    expect compare_of(map, yields, "--from top-left --format table") == printed("""
+      plot  row  column  repeat  variety  check  measurement  check_mean  difference  check_plots
+         1    1       1                8    yes           10        10.3        -0.3        3 7 9
+         2    1       2                1     no           12        10.3         1.7      1 3 7 9
+         3    1       3                9    yes           11        10.0         1.0        1 7 9
+         4    2       3                4     no           NA        10.3          NA      1 3 7 9
+         5    2       2                3     no            9        10.3        -1.3      1 3 7 9
+         6    2       1                2     no           -2        10.3       -12.3      1 3 7 9
+         7    3       1                9    yes           10        10.3        -0.3        1 3 9
+         8    3       2                5     no           15        10.3         4.7      1 3 7 9
+         9    3       3                8    yes           10        10.3        -0.3        1 3 7
+      """)
+  })
+}
+
+test "a lone measured check is reported as having no check to be compared with" with scenarios {
+  with_tool(() => {
+    warning = "1 plot has no measured check to be compared with"
+    expect compare_of(four_plots, "4.5 5 NA NA\n") == warned([warning], """
+      plot,row,column,repeat,variety,check,measurement,check_mean,difference,check_plots
+      1,1,1,,9,yes,4.5,NA,NA,
+      2,1,2,,1,no,5.0,4.50,0.50,1
+      3,1,3,,2,no,NA,4.50,NA,1
+      4,1,4,,9,yes,NA,4.50,NA,1
+      """)
+  })
+}
+
+test "a book with no plot numbers may have signs on its rows and columns" with scenarios {
+  with_tool(() => {
+    book = "Variety;Row;Column;Measurement\n9;+1;+4;6\n2;1;+3;2\n1;1;2;8\n9;1;1;4\n"
+    expect compare_of(four_plots, book, "--from top-right") == printed("""
+      plot,row,column,repeat,variety,check,measurement,check_mean,difference,check_plots
+      1,1,4,,9,yes,6,4.0,2.0,4
+      2,1,3,,2,no,2,5.0,-3.0,1 4
+      3,1,2,,1,no,8,5.0,3.0,1 4
+      4,1,1,,9,yes,4,6.0,-2.0,1
+      """)
+  })
+}
+
+test "a book with no plot numbers can't name a variety" with scenarios {
+  with_tool(() => {
+    book = "row,column,variety,measurement\n1,1,9,4\n1,2,Avalon,8\n1,3,2,2\n1,4,9,6\n"
+    expect compare_of(four_plots, book) == refused(
+      "yields: line 3: the walk is at row 1 column 2, variety 1, but the book has row 1 column 2, "
+        + "variety Avalon. Check its order, the map, --from and --along"
+    )
+  })
+}
+
+test "signs and fractions go unchecked in a sheet with plot numbers" with scenarios {
+  with_tool(() => {
+    sheet = "plot,row,column,variety,measurement\n3,-1,3,2.5,2\n1,+2,1,9,4\n4,1,4,9,6\n2,1,2,1,8\n"
+    expect rank_of(four_plots, sheet, "--nearest 1 --best low") == printed("""
+      rank,variety,check,measured,lost,mean,adjusted,vs_checks
+      1,2,no,1,0,2.0,1.0,-4.0
+      2,9,yes,2,0,5.0,5.0,0.0
+      3,1,no,1,0,8.0,9.0,4.0
+      """)
+  })
+}
+
 test "a reader that goes away ends the tool with 141" with scenarios {
   with_tool(() => {
     process = start_command("book map --from top-left")
