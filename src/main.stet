@@ -9,7 +9,7 @@ import ./ranking
 import ./readings
 import ./repeats
 import ./results
-import ./sheets
+import ./layout
 import ./slips
 import ./typed
 import ./walk
@@ -31,14 +31,14 @@ type Command =
 data BookOptions {
   start: walk.Corner,            // the corner of the map where the walk starts
   along: walk.Along = :rows,     // what the walk goes back and forth along
-  format: sheets.Format = :csv,  // how to print it
+  format: layout.Format = :csv,  // how to print it
 }
 
 data CompareOptions {
   start: walk.Corner,            // the corner of the map where the walk started
   along: walk.Along = :rows,     // what the walk went back and forth along
   nearest: nearest.Wanted = 3,   // how many check plots to average
-  format: sheets.Format = :csv,  // how to print it
+  format: layout.Format = :csv,  // how to print it
 }
 
 data RankOptions {
@@ -46,7 +46,7 @@ data RankOptions {
   along: walk.Along = :rows,     // what the walk went back and forth along
   nearest: nearest.Wanted = 3,   // how many check plots to judge the ground by
   best: ranking.Best = :high,    // which end of the scale comes first
-  format: sheets.Format = :csv,  // how to print it
+  format: layout.Format = :csv,  // how to print it
 }
 
 Command is cli.Cli
@@ -66,7 +66,7 @@ fn read_typed<T: Owned>(file: cli.File, parse: fn(Str) -> T fails typed.Mistake)
   parse(typed.decode(bytes)) catch mistake { fail Refusal { message: "{file.text()}: {mistake}" } }
 }
 
-data Output { sheet: Text, warnings: List<Text> }
+data Output { text: Text, warnings: List<Text> }
 
 spec fn warns_of(warnings: [Text], map: FieldMap) -> Bool {
   found = slips.find_slips(map)
@@ -96,7 +96,7 @@ fn book(map: cli.File, options: BookOptions) -> Output {
   }
 
   // What's laid out is the whole walk of the map that was read, by the route that was asked for.
-  claim before sheets.book(shown, walked, _) {
+  claim before layout.book(shown, walked, _) {
     last field_map.parse returned parsed
       and identical(parsed.field, shown)
       and walked == walk.plots_in_order(shown, route)
@@ -117,7 +117,7 @@ fn book(map: cli.File, options: BookOptions) -> Output {
   drawn = read_typed(map, field_map.parse)
   field = drawn.field
   plots = walk.plots_in_order(field, walk.Route { start: options.start, along: options.along })
-  Output { sheet: sheets.book(field, plots, options.format), warnings: map_warnings(drawn) }
+  Output { text: layout.book(field, plots, options.format), warnings: map_warnings(drawn) }
 }
 
 fn compare(map: cli.File, measurements: cli.File, options: CompareOptions) -> Output {
@@ -136,7 +136,7 @@ fn compare(map: cli.File, measurements: cli.File, options: CompareOptions) -> Ou
   }
 
   // Results are laid out only for measurements that were accepted for that same walk.
-  claim before sheets.comparisons(shown, outcome, _) {
+  claim before layout.comparisons(shown, outcome, _) {
     last field_map.parse returned parsed
       and identical(parsed.field, shown)
       and any readings.parse(_, walked) returned accepted {
@@ -163,7 +163,7 @@ fn compare(map: cli.File, measurements: cli.File, options: CompareOptions) -> Ou
     warnings.push("{count} no measured check to be compared with")
   }
 
-  Output { sheet: sheets.comparisons(field, compared, options.format), warnings }
+  Output { text: layout.comparisons(field, compared, options.format), warnings }
 }
 
 fn rank(map: cli.File, measurements: cli.File, options: RankOptions) -> Output {
@@ -182,7 +182,7 @@ fn rank(map: cli.File, measurements: cli.File, options: RankOptions) -> Output {
   }
 
   // What's laid out is the ranking that was asked for, of the measurements accepted for that walk.
-  claim before sheets.ranks(shown, workings, ranked, _) {
+  claim before layout.ranks(shown, workings, ranked, _) {
     last field_map.parse returned parsed
       and identical(parsed.field, shown)
       and any readings.parse(_, walked) returned accepted {
@@ -226,7 +226,7 @@ fn rank(map: cli.File, measurements: cli.File, options: RankOptions) -> Output {
   standings = ranking.rank(field, adjustment, options.best)
   shortfalls = ground.find_shortfalls(field, taken, options.nearest)
   Output {
-    sheet: sheets.ranks(field, adjustment, standings, options.format),
+    text: layout.ranks(field, adjustment, standings, options.format),
     warnings: map_warnings(drawn) + shortfalls.map(shortfall => "{shortfall}"),
   }
 }
@@ -244,15 +244,15 @@ fn report(exit_code: u8, message: Str) -> u8 {
 }
 
 fn main() -> u8 {
-  // No sheet is printed after a refusal.
+  // No output is printed after a refusal.
   claim before io.with_stdout(_) { run returned _ }
 
   command = cli.read<Command>("fieldbook") catch e { return cli.report(e) }
   output = run(command) catch refusal { return report(exit_refused, refusal.message) }
 
-  // The warnings go first, so that they're still seen if the sheet is piped into `head`.
+  // The warnings go first, so that they're still seen if the output is piped into `head`.
   for warning in output.warnings { io.print_error("fieldbook: {warning}") }
-  io.with_stdout(add => add(output.sheet)) catch e {
+  io.with_stdout(add => add(output.text)) catch e {
     return report(exit_output_lost, "the output is incomplete: {e.text()}")
   }
 

@@ -148,7 +148,7 @@ test "every slip is reported in order, by both commands and in every format" wit
     write_file("slipped", "checks: 8\n[1] 2\n2\t\t1\n# 3 4")
     write_file("same_field", "[1] 2\n2 1")
     write_file("yields", "1 2 3 4")
-    options = "--from bottom-right --format {each(sheets.Format.all).name}"
+    options = "--from bottom-right --format {each(layout.Format.all).name}"
     var reports: List<Str> = [
       "fieldbook: line 4 starts with #, so its plots were left out",
       "fieldbook: line 3 has an empty cell. Mark bare ground with a dot",
@@ -460,7 +460,7 @@ test "rank reports the map, then its unused checks in rising order, in every for
     with scenarios {
   with_tool(() => {
     map = "checks: 10 9 8\n[10 1 9] [9 1 1]"
-    result = rank_of(map, "4 5 NA NA 6 7", "--format {each(sheets.Format.all).name}")
+    result = rank_of(map, "4 5 NA NA 6 7", "--format {each(layout.Format.all).name}")
     expect result.exit_code == 1 and result.stdout != ""
     expect result.stderr.lines() == [
       "fieldbook: check 8 is declared but isn't on the map",
@@ -507,7 +507,7 @@ test "a lost check plot isn't one to adjust by" with scenarios {
 
 test "having few check plots is reported last, and a lone check plot isn't counted" with scenarios {
   with_tool(() => {
-    options = "--nearest 2 --format {each(sheets.Format.all).name}"
+    options = "--nearest 2 --format {each(layout.Format.all).name}"
     result = rank_of("checks: 7 8 9\n9 1 8 9", "4 5 6 7", options)
     expect result.exit_code == 1 and result.stdout != ""
     expect result.stderr.lines() == [
@@ -1230,7 +1230,7 @@ test "damaged input is used or refused, and never crashes" (
   new_byte: u8?,
   is_map_damaged: Bool,
   is_numbered: Bool,
-  format: sheets.Format,
+  format: layout.Format,
 ) with scenarios {
   map = "# a\nchecks: 9\n[A: 9 1] | [B: 9]\n~~\n. . | [B: 1]\n"
   book = if is_numbered {
