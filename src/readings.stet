@@ -4,7 +4,7 @@ part proofs/readings
 import unicode
 import ./amounts { Measurement }
 import ./field { Plot }
-import ./filled_book { Entry }
+import ./forms { Entry, NumberedEntry, form_of }
 import ./typed { Mistake, lines_of }
 
 // The value is none if the plot was lost, or couldn't be measured.
@@ -34,28 +34,28 @@ spec fn is_column_with_a_hole(lines: [Text]) -> Bool {
 }
 
 // Plot numbers count from 1, and turns in the walk from 0. It's -1 if the row has no number.
-spec fn turn_of(entry: Entry) -> Int {
-  if entry.plot?.to_u64() is some(number) { number - 1 } else { -1 }
+spec fn turn_of(row: NumberedEntry) -> Int {
+  if row.plot.to_u64() is some(number) { number - 1 } else { -1 }
 }
 
-spec fn is_usable(entry: Entry, walk: [Plot]) -> Bool {
-  0 <= turn_of(entry) < walk.size
-    and entry.agrees_with(walk[turn_of(entry)])
-    and is_value(entry.measurement)
+spec fn is_usable(row: NumberedEntry, walk: [Plot]) -> Bool {
+  0 <= turn_of(row) < walk.size
+    and row.entry.agrees_with(walk[turn_of(row)])
+    and is_value(row.entry.measurement)
 }
 
-spec fn has_each_plot_once(entries: [Entry], walk: [Plot]) -> Bool {
-  entries.size == walk.size
-    and entries.all_distinct(entry => turn_of(entry))
-    and every entry in entries { is_usable(entry, walk) }
+spec fn has_each_plot_once(rows: [NumberedEntry], walk: [Plot]) -> Bool {
+  rows.size == walk.size
+    and rows.all_distinct(row => turn_of(row))
+    and every row in rows { is_usable(row, walk) }
 }
 
 // Each row's measurement is at the plot with its number, and no plot went without a row.
-spec fn is_by_number(readings: [Reading], entries: [Entry]) -> Bool {
-  (every entry in entries {
-    0 <= turn_of(entry) < readings.size
-      and readings[turn_of(entry)].value == value_of(entry.measurement)
-  }) and every turn in 0..readings.size { entries.map(entry => turn_of(entry)).has(turn) }
+spec fn is_by_number(readings: [Reading], rows: [NumberedEntry]) -> Bool {
+  (every row in rows {
+    0 <= turn_of(row) < readings.size
+      and readings[turn_of(row)].value == value_of(row.entry.measurement)
+  }) and every turn in 0..readings.size { rows.map(row => turn_of(row)).has(turn) }
 }
 
 // The text is a plain list of measurements, the field book with them filled in, or a sheet of them
@@ -65,7 +65,7 @@ pub fn parse(text: Str, walk: [Plot]) -> List<Reading> {
 
   // A list is accepted if, and only if, it has one number or NA for each plot, and nothing else,
   // and isn't a column with a hole. Each plot gets the one that was written at its turn.
-  claim if not filled_book.is_book(text) {
+  claim if form_of(text) returns :plain_list {
     words = lines_of(text).flat_map(line => unicode.words(line))
     succeeds
         == (words.size == walk.size
@@ -77,7 +77,7 @@ pub fn parse(text: Str, walk: [Plot]) -> List<Reading> {
   }
 
   // A blank line in a column never moves a value: what's on the nth line goes to the nth plot.
-  claim if not filled_book.is_book(text) and is_column(lines_of(text)) and succeeds {
+  claim if form_of(text) returns :plain_list and is_column(lines_of(text)) and succeeds {
     every i, line in lines_of(text) {
       every word in unicode.words(line) { i < result.size and result[i].value == value_of(word) }
     }
@@ -85,9 +85,7 @@ pub fn parse(text: Str, walk: [Plot]) -> List<Reading> {
 
   // A book with no plot numbers is accepted if, and only if, its rows are the walk's plots in
   // order, each with a number or NA. Each plot gets the one that was written on its own row.
-  claim if filled_book.is_book(text)
-      and not filled_book.is_numbered(text)
-      and filled_book.entries(text) returns entries {
+  claim if form_of(text) returns :unnumbered_book(entries) {
     succeeds
         == (entries.size == walk.size
           and every i, entry in entries { entry.is_for(walk[i]) and is_value(entry.measurement) })
@@ -98,31 +96,40 @@ pub fn parse(text: Str, walk: [Plot]) -> List<Reading> {
 
   // A numbered sheet is accepted if, and only if, it has each plot's number once and no other, on a
   // row that agrees with that plot and has a number or NA. That plot gets it.
-  claim if filled_book.is_numbered(text) and filled_book.entries(text) returns entries {
-    succeeds == has_each_plot_once(entries, walk) and if succeeds { is_by_number(result, entries) }
+  claim if form_of(text) returns :numbered_sheet(rows) {
+    succeeds == has_each_plot_once(rows, walk) and if succeeds { is_by_number(result, rows) }
   }
 
-  claim if filled_book.is_book(text) and succeeds { filled_book.entries(text) succeeds }
+  claim if succeeds { form_of(text) succeeds }
 
-  if not filled_book.is_book(text) { return pair_up(walk, parse_list(lines_of(text))) }
+  match form_of(text) {
+    :plain_list => pair_up(walk, parse_list(lines_of(text)))
+    :unnumbered_book(entries) => pair_in_order(walk, entries)
+    :numbered_sheet(rows) => pair_by_number(walk, rows)
+  }
+}
 
-  entries = filled_book.entries(text)
-  if filled_book.is_numbered(text) { return pair_by_number(walk, entries) }
-
+fn pair_in_order(walk: [Plot], entries: [Entry]) -> List<Reading> {
   readings = pair_up(walk, entries.map(entry => parse_value(entry.measurement, entry.line)))
   for index, entry in entries { entry.check_is_for(readings[index].plot) }
   readings
 }
 
 // The same rows, whatever lines they're on.
-spec fn is_shuffled(before: [Entry], after: [Entry]) -> Bool {
-  is_permutation(before.map(entry => cells_of(entry)), after.map(entry => cells_of(entry)))
+spec fn is_shuffled(before: [NumberedEntry], after: [NumberedEntry]) -> Bool {
+  is_permutation(before.map(row => cells_of(row)), after.map(row => cells_of(row)))
 }
 
-spec fn cells_of(entry: Entry) -> Entry { Entry { ..entry, line: 0 } }
+spec fn cells_of(row: NumberedEntry) -> NumberedEntry {
+  NumberedEntry { ..row, entry: Entry { ..row.entry, line: 0 } }
+}
 
 // Shuffling the rows of a numbered sheet changes neither whether it's accepted nor any reading.
-pub proof fn the_order_of_rows_is_ignored(before: [Entry], after: [Entry], walk: [Plot]) {
+pub proof fn the_order_of_rows_is_ignored(
+  before: [NumberedEntry],
+  after: [NumberedEntry],
+  walk: [Plot],
+) {
   require is_shuffled(before, after)
 
   // This is just when `parse` accepts them.
@@ -138,15 +145,15 @@ pub proof fn the_order_of_rows_is_ignored(before: [Entry], after: [Entry], walk:
   }
 }
 
-fn pair_by_number(walk: [Plot], entries: [Entry]) -> List<Reading> {
-  claim succeeds == has_each_plot_once(entries, walk)
+fn pair_by_number(walk: [Plot], rows: [NumberedEntry]) -> List<Reading> {
+  claim succeeds == has_each_plot_once(rows, walk)
   claim if succeeds { result.map(reading => reading.plot) == walk }
-  claim if succeeds { is_by_number(result, entries) }
+  claim if succeeds { is_by_number(result, rows) }
 
   var values = List<Measurement?>.filled(walk.size, none)
   var is_listed = List.filled(walk.size, false)
-  for index, entry in entries {
-    spec done = entries[..index]
+  for index, row in rows {
+    spec done = rows[..index]
 
     invariant is_listed.count(listed => listed) == index
     invariant every at, listed in is_listed {
@@ -155,30 +162,29 @@ fn pair_by_number(walk: [Plot], entries: [Entry]) -> List<Reading> {
 
     invariant done.all_distinct(earlier => turn_of(earlier))
     invariant every earlier in done {
-      is_usable(earlier, walk) and values[turn_of(earlier)] == value_of(earlier.measurement)
+      is_usable(earlier, walk) and values[turn_of(earlier)] == value_of(earlier.entry.measurement)
     }
 
-    turn = parse_turn(entry, walk.size)
+    turn = parse_turn(row, walk.size)
     if is_listed[turn] {
-      fail Mistake { line: entry.line, message: "plot {turn + 1} is listed twice" }
+      fail Mistake { line: row.entry.line, message: "plot {turn + 1} is listed twice" }
     }
 
-    entry.check_agrees_with(walk[turn])
-    values[turn] = parse_value(entry.measurement, entry.line)
+    row.entry.check_agrees_with(walk[turn])
+    values[turn] = parse_value(row.entry.measurement, row.entry.line)
     is_listed[turn] = true
   }
 
-  if entries.size != walk.size { fail wrong_count(entries.size, walk.size) }
+  if rows.size != walk.size { fail wrong_count(rows.size, walk.size) }
   pair_up(walk, values)
 }
 
-fn parse_turn(entry: Entry, plot_count: Int) -> Int {
-  claim succeeds == (0 <= turn_of(entry) < plot_count)
-  claim if succeeds { result == turn_of(entry) }
+fn parse_turn(row: NumberedEntry, plot_count: Int) -> Int {
+  claim succeeds == (0 <= turn_of(row) < plot_count)
+  claim if succeeds { result == turn_of(row) }
 
-  cell = entry.plot else panic("the book is numbered")
-  if cell.to_u64() is some(number) and 1 <= number <= plot_count { return Int(number) - 1 }
-  fail Mistake { line: entry.line, message: "\"{cell}\" isn't a plot in the walk" }
+  if row.plot.to_u64() is some(number) and 1 <= number <= plot_count { return Int(number) - 1 }
+  fail Mistake { line: row.entry.line, message: "\"{row.plot}\" isn't a plot in the walk" }
 }
 
 fn pair_up(walk: [Plot], values: [Measurement?]) -> List<Reading> {

@@ -1,61 +1,83 @@
-// Takes the measurements out of a field book that has been filled in, and saved as CSV. A book is
-// numbered if it has a `plot` heading, and then it may be any sheet, such as a logger's.
+// Tells the three forms of a file of measurements apart. Two are sheets, which have headings and
+// are saved as CSV, and this takes out their rows.
 import csv
 import unicode
 import ./field { Plot }
 import ./typed { Mistake }
 
-// One row of the book. No cell has been parsed, and one is none if the book has no such column.
-pub data Entry {
-  line: Int,
-  plot: Text?,
-  row: Text?,
-  column: Text?,
-  variety: Text?,
-  measurement: Text,
-}
+// A numbered sheet has a `plot` heading. It may be a logger's, or the book filled in.
+pub type Form = plain_list | unnumbered_book(List<Entry>) | numbered_sheet(List<NumberedEntry>)
+
+// One row of a sheet. No cell has been parsed, and one is none if the sheet has no such column.
+pub data Entry { line: Int, row: Text?, column: Text?, variety: Text?, measurement: Text }
+
+// `plot` is the row's cell under that heading.
+pub data NumberedEntry { plot: Text, entry: Entry }
+
+// Which of a row's cells is under each heading.
+data Columns { plot: Int?, row: Int?, column: Int?, variety: Int?, measurement: Int }
 
 const known_headings: List<Text> = ["plot", "row", "column", "variety", "measurement"]
 const separators: List<csv.Separator> = [',', ';', '\t', '|']
 
-// A book that isn't numbered has this word among its headings, and no list has it anywhere.
-pub fn is_book(text: Str) -> Bool { is_numbered(text) or text.lower_ascii().contains("variety") }
+pub fn form_of(text: Str) -> Form {
+  // Only a sheet can be refused for its CSV, and no sheet is taken for a list.
+  claim (succeeds and result is :plain_list) == not is_sheet(text, separator_of(text))
 
-pub fn is_numbered(text: Str) -> Bool { headings_with(text, separator_of(text)).has("plot") }
-
-pub fn entries(text: Str) -> List<Entry> {
-  read_entries(text) catch csv.ParseError(e) {
+  separator = separator_of(text)
+  if not is_sheet(text, separator) { return :plain_list }
+  read_sheet(text, separator) catch csv.ParseError(e) {
     fail Mistake { line: e.line, message: "{e.kind.message()}" }
   }
 }
 
-fn read_entries(text: Str) -> List<Entry> {
-  var reader = csv.reader(text, separator_of(text))
-  headings = read_headings(edit reader)
-  plot = index_of("plot", headings)
-  row = index_of("row", headings)
-  column = index_of("column", headings)
-  variety = index_of("variety", headings)
-  measurement = index_of("measurement", headings) else panic("every book needs it")
+// A book with no `plot` heading has "variety" among its headings, and no list has it anywhere.
+fn is_sheet(text: Str, separator: csv.Separator) -> Bool {
+  headings_with(text, separator).has("plot") or text.lower_ascii().contains("variety")
+}
 
-  var entries = List<Entry>()
+fn read_sheet(text: Str, separator: csv.Separator) -> Form {
+  var reader = csv.reader(text, separator)
+  headings = read_headings(edit reader)
+  columns = find_columns(headings)
+  if columns.plot is some(plot) {
+    :numbered_sheet(read_rows(edit reader, headings.size, (line, cells) => NumberedEntry {
+      plot: unicode.trim(cells[plot]),
+      entry: columns.entry(line, cells),
+    }))
+  } else {
+    :unnumbered_book(
+      read_rows(edit reader, headings.size, (line, cells) => columns.entry(line, cells))
+    )
+  }
+}
+
+fn read_rows<T: Owned>(
+  edit reader: csv.Reader,
+  width: Int,
+  read_row: fn(Int, [Text]) -> T,
+) -> List<T> {
+  var rows = List<T>()
   while next_filled_row(edit reader) {
     // A cell too many may be half of a number with a decimal comma.
-    if reader.row.size != headings.size {
+    if reader.row.size != width {
       fail csv.ParseError { line: reader.line, kind: :wrong_cell_count }
     }
 
-    entries.push(Entry {
-      line: reader.line,
-      plot: cell_at(plot, reader.row),
-      row: cell_at(row, reader.row),
-      column: cell_at(column, reader.row),
-      variety: cell_at(variety, reader.row),
-      measurement: unicode.trim(reader.row[measurement]),
-    })
+    rows.push(read_row(reader.line, reader.row))
   }
 
-  entries
+  rows
+}
+
+fn Columns.entry(self, line: Int, cells: [Text]) -> Entry {
+  Entry {
+    line,
+    row: cell_at(@row, cells),
+    column: cell_at(@column, cells),
+    variety: cell_at(@variety, cells),
+    measurement: unicode.trim(cells[@measurement]),
+  }
 }
 
 fn cell_at(index: Int?, cells: [Text]) -> Text? { unicode.trim(cells[try index]) }
@@ -94,7 +116,17 @@ fn next_filled_row(edit reader: csv.Reader) -> Bool {
   false
 }
 
-// Returns none if the book lacks this column, and doesn't need it.
+fn find_columns(headings: [Text]) -> Columns {
+  Columns {
+    plot: index_of("plot", headings),
+    row: index_of("row", headings),
+    column: index_of("column", headings),
+    variety: index_of("variety", headings),
+    measurement: index_of("measurement", headings) else panic("every sheet needs it"),
+  }
+}
+
+// Returns none if the sheet lacks this column, and doesn't need it.
 fn index_of(heading: Str, headings: [Text]) -> Int? {
   if headings.count(other => other == heading) > 1 {
     fail Mistake { line: none, message: "more than one column is headed \"{heading}\"" }
