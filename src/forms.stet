@@ -2,17 +2,11 @@
 // are saved as CSV, and this takes out their rows.
 import csv
 import unicode
-import ./field { Plot }
+import ./entry { Entry, NumberedEntry }
 import ./typed { Mistake }
 
 // A numbered sheet has a `plot` heading. It may be a logger's, or the book filled in.
 pub type Form = plain_list | unnumbered_book(List<Entry>) | numbered_sheet(List<NumberedEntry>)
-
-// One row of a sheet. No cell has been parsed, and one is none if the sheet has no such column.
-pub data Entry { line: Int, row: Text?, column: Text?, variety: Text?, measurement: Text }
-
-// `plot` is the row's cell under that heading.
-pub data NumberedEntry { plot: Text, entry: Entry }
 
 // Which of a row's cells is under each heading.
 data Columns { plot: Int?, row: Int?, column: Int?, variety: Int?, measurement: Int }
@@ -138,81 +132,4 @@ fn index_of(heading: Str, headings: [Text]) -> Int? {
   }
 
   index
-}
-
-// A number is digits, however many, perhaps with a point and one or more zeros after them.
-spec fn number_in(cell: Text?) -> Int? {
-  (digits, decimals) = (try cell).cut('.')
-  if digits.is_empty() or any byte in digits.bytes { not byte.is_digit() } { return none }
-  if decimals is some(zeros) and (zeros.is_empty() or any byte in zeros.bytes { byte != '0' }) {
-    return none
-  }
-
-  value_of_digits(digits, 10)
-}
-
-// A row or a column may also be digits with a sign.
-pub spec fn Entry.is_for(self, plot: Plot) -> Bool {
-  (@row is some(row) and (number_in(@row) else parsed_int(row)) == plot.at.row)
-    and (@column is some(column) and (number_in(@column) else parsed_int(column)) == plot.at.column)
-    and number_in(@variety) == plot.variety
-}
-
-// This catches a book that was made from another corner or another map, or was sorted without its
-// plot numbers.
-pub fn Entry.check_is_for(self, plot: Plot) {
-  claim succeeds == @is_for(plot)
-
-  if (digits_in(@row) else @row)?.to_int() == plot.at.row
-      and (digits_in(@column) else @column)?.to_int() == plot.at.column
-      and digits_in(@variety)?.to_u64() == plot.variety {
-    return
-  }
-
-  fail @mismatch(plot)
-}
-
-// A numbered sheet may have anything in these cells, such as a variety's name, apart from a number
-// that isn't the plot's.
-pub spec fn Entry.agrees_with(self, plot: Plot) -> Bool {
-  (if number_in(@row) is some(row) { row == plot.at.row })
-    and (if number_in(@column) is some(column) { column == plot.at.column })
-    and (if number_in(@variety) is some(variety) { variety == plot.variety })
-}
-
-// A row's number may lead to the wrong plot, and its other cells are all that can show it.
-pub fn Entry.check_agrees_with(self, plot: Plot) {
-  claim succeeds == @agrees_with(plot)
-
-  if is_other_number(@row, plot.at.row)
-      or is_other_number(@column, plot.at.column)
-      or is_other_number(@variety, plot.variety) {
-    fail @mismatch(plot)
-  }
-}
-
-// Digits that are too many for a u64 are no plot's.
-fn is_other_number(cell: Text?, expected: i128) -> Bool {
-  digits_in(cell) is some(digits) and not (digits.to_u64() is some(number) and number == expected)
-}
-
-// Returns none unless the cell is a whole number. A script may have saved 9 as 9.0.
-fn digits_in(cell: Text?) -> Text? {
-  (digits, decimals) = (try cell).cut('.')
-  zeros = decimals else "0"
-  is_whole = digits.bytes.all(byte => byte.is_digit()) and zeros.bytes.all(byte => byte == '0')
-  if is_whole and not digits.is_empty() and not zeros.is_empty() { digits } else { none }
-}
-
-fn Entry.mismatch(self, plot: Plot) -> Mistake {
-  position = [@row.map(row => "row {row}"), @column.map(column => "column {column}")]
-    .filter_map(part => part)
-    .join(" ")
-  variety = @variety.map(variety => "variety {variety}") else ""
-  written = [position, variety].filter(part => not part.is_empty()).join(", ")
-  Mistake {
-    line: @line,
-    message: "the walk is at {plot.at}, variety {plot.variety}, but the book has {written}. "
-      + "Check its order, the map, --from and --along",
-  }
 }

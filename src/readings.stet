@@ -3,8 +3,9 @@ part proofs/readings
 
 import unicode
 import ./amounts { Measurement }
+import ./entry { Entry, NumberedEntry }
 import ./field { Plot }
-import ./forms { Entry, NumberedEntry, form_of }
+import ./forms { form_of }
 import ./typed { Mistake, lines_of }
 
 // The value is none if the plot was lost, or couldn't be measured.
@@ -40,7 +41,7 @@ spec fn turn_of(row: NumberedEntry) -> Int {
 
 spec fn is_usable(row: NumberedEntry, walk: [Plot]) -> Bool {
   0 <= turn_of(row) < walk.size
-    and row.entry.agrees_with(walk[turn_of(row)])
+    and row.entry.is_lenient_match(walk[turn_of(row)])
     and is_value(row.entry.measurement)
 }
 
@@ -87,8 +88,9 @@ pub fn parse(text: Str, walk: [Plot]) -> List<Reading> {
   // order, each with a number or NA. Each plot gets the one that was written on its own row.
   claim if form_of(text) returns :unnumbered_book(entries) {
     succeeds
-        == (entries.size == walk.size
-          and every i, entry in entries { entry.is_for(walk[i]) and is_value(entry.measurement) })
+        == (entries.size == walk.size and every i, entry in entries {
+          entry.is_strict_match(walk[i]) and is_value(entry.measurement)
+        })
       and if succeeds {
         every i, entry in entries { result[i].value == value_of(entry.measurement) }
       }
@@ -111,7 +113,7 @@ pub fn parse(text: Str, walk: [Plot]) -> List<Reading> {
 
 fn pair_in_order(walk: [Plot], entries: [Entry]) -> List<Reading> {
   readings = pair_up(walk, entries.map(entry => parse_value(entry.measurement, entry.line)))
-  for index, entry in entries { entry.check_is_for(readings[index].plot) }
+  for index, entry in entries { entry.check_strict_match(readings[index].plot) }
   readings
 }
 
@@ -170,7 +172,7 @@ fn pair_by_number(walk: [Plot], rows: [NumberedEntry]) -> List<Reading> {
       fail Mistake { line: row.entry.line, message: "plot {turn + 1} is listed twice" }
     }
 
-    row.entry.check_agrees_with(walk[turn])
+    row.entry.check_lenient_match(walk[turn])
     values[turn] = parse_value(row.entry.measurement, row.entry.line)
     is_listed[turn] = true
   }
