@@ -12,6 +12,7 @@ const small_map = """
   [1 | 90]
   """
 
+// The machine starts with the small map in a file named map, for tests that type their own command.
 fn with_tool(scene: fn()) {
   scenarios.run(main, autostart: false, files: [("map", small_map)], scene)
 }
@@ -27,34 +28,47 @@ fn warned(warnings: [Str], lines: Str) -> CommandResult {
   CommandResult { ..printed(lines), exit_code: 1, stderr }
 }
 
-fn book_of(map: Str) -> CommandResult {
+// Saves the map as field.map and any measurements as yields, and runs the command on them.
+fn run_on(
+  command: Str,
+  map: Str,
+  measurements: Str? = none,
+  from: walk.Corner = :top_left,
+  options: Str = "",
+) -> CommandResult {
   write_file("field.map", map)
-  run_command("book field.map --from top-left")
+  var files = "field.map"
+  if measurements is some(text) {
+    write_file("yields", text)
+    files += " yields"
+  }
+
+  run_command("{command} {files} --from {from.name.replace("_", "-")} {options}")
 }
 
 test "the book lists the plots in walking order" with scenarios {
   with_tool(() => {
-    expect run_command("book map --from bottom-left") == printed("""
+    expect run_on("book", small_map, from: :bottom_left) == printed("""
       plot,row,column,repeat,variety,check,measurement
       1,3,1,2,1,no,
       2,3,3,2,90,yes,
       3,1,3,1,1,no,
       4,1,1,1,90,yes,
       """)
-    expect run_command("book map --from top-right --along columns --format table") == printed("""
-      plot  row  column  repeat  variety  check  measurement
-         1    1       3       1        1     no
-         2    3       3       2       90    yes
-         3    3       1       2        1     no
-         4    1       1       1       90    yes
-      """)
+    expect run_on("book", small_map, from: :top_right, options: "--along columns --format table")
+      == printed("""
+        plot  row  column  repeat  variety  check  measurement
+           1    1       3       1        1     no
+           2    3       3       2       90    yes
+           3    3       1       2        1     no
+           4    1       1       1       90    yes
+        """)
   })
 }
 
 test "a faulty repeat is reported, and the book is still written" with scenarios {
   with_tool(() => {
-    write_file("faulty", "[1 2]\n[1 1]")
-    result = run_command("book faulty --from top-left")
+    result = run_on("book", "[1 2]\n[1 1]")
     expect result.exit_code == 1 and result.stdout.lines().size == 5
     expect result.stderr.lines() == [
       "fieldbook: variety 1 is in repeat 2 more than once: row 2 column 1, row 2 column 2",
@@ -66,7 +80,7 @@ test "a faulty repeat is reported, and the book is still written" with scenarios
 test "a row that starts with a ditch drawn as # is reported" with scenarios {
   with_tool(() => {
     warning = "line 3 starts with #, so its plots were left out"
-    expect book_of("checks: 9\n1 2 9\n# 3 4\n5 6 9\n") == warned([warning], """
+    expect run_on("book", "checks: 9\n1 2 9\n# 3 4\n5 6 9\n") == warned([warning], """
       plot,row,column,repeat,variety,check,measurement
       1,1,1,,1,no,
       2,1,2,,2,no,
@@ -85,7 +99,7 @@ test "a row that's a comment is reported before the faults in the repeats" with 
       "variety 1 is in repeat B more than once: row 2 column 1, row 2 column 2",
       "variety 2 is missing from repeat B",
     ]
-    expect book_of("[A: 1 2] .\n## [A: 3 4]\n[B: 1 1] .\n") == warned(warnings, """
+    expect run_on("book", "[A: 1 2] .\n## [A: 3 4]\n[B: 1 1] .\n") == warned(warnings, """
       plot,row,column,repeat,variety,check,measurement
       1,1,1,A,1,no,
       2,1,2,A,2,no,
@@ -104,19 +118,17 @@ test "an empty cell that was pasted from a spreadsheet is reported" with scenari
       3,2,2,,4,no,
       4,2,1,,3,no,
       """
-    expect book_of("1\t\t2\n3\t4\t\n")
+    expect run_on("book", "1\t\t2\n3\t4\t\n")
       == warned(["line 1 has an empty cell. Mark bare ground with a dot"], book)
-    expect book_of("# Pasted\n1\t2\t\n\t3\t4\n")
+    expect run_on("book", "# Pasted\n1\t2\t\n\t3\t4\n")
       == warned(["line 3 has an empty cell. Mark bare ground with a dot"], book)
   })
 }
 
 test "a mistyped check is reported" with scenarios {
   with_tool(() => {
-    write_file("mistyped", "checks: 90 19\n90 1 91 90\n")
-    write_file("yields", "4 5 8 6\n")
     warning = "check 19 is declared but isn't on the map"
-    expect run_command("compare mistyped yields --from top-left") == warned([warning], """
+    expect run_on("compare", "checks: 90 19\n90 1 91 90\n", "4 5 8 6\n") == warned([warning], """
       plot,row,column,repeat,variety,check,measurement,check_mean,difference,check_plots
       1,1,1,,90,yes,4,6.0,-2.0,4
       2,1,2,,1,no,5,5.0,0.0,1 4
@@ -129,7 +141,7 @@ test "a mistyped check is reported" with scenarios {
 test "a repeat whose brackets were forgotten is reported" with scenarios {
   with_tool(() => {
     warning = "plots outside the brackets: 3, the first at row 2 column 2"
-    expect book_of("checks: 9\n[1 2 3] 9\n9 1 2 2\n") == warned([warning], """
+    expect run_on("book", "checks: 9\n[1 2 3] 9\n9 1 2 2\n") == warned([warning], """
       plot,row,column,repeat,variety,check,measurement
       1,1,1,1,1,no,
       2,1,2,1,2,no,
@@ -143,13 +155,11 @@ test "a repeat whose brackets were forgotten is reported" with scenarios {
   })
 }
 
-test "every slip is reported in order, by both commands and in every format" with scenarios {
+test "every slip is reported in order, by every command and in every format" with scenarios {
   with_tool(() => {
-    write_file("slipped", "checks: 8\n[1] 2\n2\t\t1\n# 3 4")
-    write_file("same_field", "[1] 2\n2 1")
-    write_file("yields", "1 2 3 4")
-    options = "--from bottom-right --format {each(layout.Format.all).name}"
-    var reports: List<Str> = [
+    (slipped, same_field, yields) = ("checks: 8\n[1] 2\n2\t\t1\n# 3 4", "[1] 2\n2 1", "1 2 3 4")
+    options = "--format {each(layout.Format.all).name}"
+    reports: List<Str> = [
       "fieldbook: line 4 starts with #, so its plots were left out",
       "fieldbook: line 3 has an empty cell. Mark bare ground with a dot",
       "fieldbook: check 8 is declared but isn't on the map",
@@ -157,24 +167,22 @@ test "every slip is reported in order, by both commands and in every format" wit
       "fieldbook: variety 2 is missing from repeat 1",
     ]
 
-    book = run_command("book slipped {options}")
-    expect book.exit_code == 1 and book.stderr.lines() == reports
-    expect book.stdout == run_command("book same_field {options}").stdout
-
-    compared = run_command("compare slipped yields {options}")
-    reports.push("fieldbook: 4 plots have no measured check to be compared with")
-    expect compared.exit_code == 1 and compared.stderr.lines() == reports
-    expect compared.stdout == run_command("compare same_field yields {options}").stdout
+    (command, measurements, own_reports): (Str, Str?, List<Str>) = each(
+      ("book", none, []),
+      ("compare", yields, ["fieldbook: 4 plots have no measured check to be compared with"]),
+      ("rank", yields, ["fieldbook: no checks to adjust by, so plain means are ranked"]),
+    )
+    result = run_on(command, slipped, measurements, :bottom_right, options)
+    expect result.exit_code == 1 and result.stderr.lines() == reports + own_reports
+    expect result.stdout == run_on(command, same_field, measurements, :bottom_right, options).stdout
   })
 }
 
 test "a refusal comes with no report of a slip" with scenarios {
   with_tool(() => {
     map = "checks: 8\n[1] 2\n2\t\t1\n# 3 4"
-    expect book_of("{map}\n]") == refused("field.map: line 5: this ] has no [ before it")
-    write_file("slipped", map)
-    write_file("yields", "1 2 3")
-    expect run_command("compare slipped yields --from top-left")
+    expect run_on("book", "{map}\n]") == refused("field.map: line 5: this ] has no [ before it")
+    expect run_on("compare", map, "1 2 3")
       == refused("yields: 3 measurements for 4 plots. Each plot needs one, or NA if it was lost")
   })
 }
@@ -182,7 +190,7 @@ test "a refusal comes with no report of a slip" with scenarios {
 test "a map with no slips gets no report" with scenarios {
   with_tool(() => {
     map = "# Spring 2027\n#####\nchecks:\t\t8 9\n9\t[1\t2]\t\t\n\t~\t\t~\n[2\t1\t8]\n"
-    expect book_of(map) == printed("""
+    expect run_on("book", map) == printed("""
       plot,row,column,repeat,variety,check,measurement
       1,1,1,,9,yes,
       2,1,2,1,1,no,
@@ -205,16 +213,15 @@ test "the corner is never guessed" with scenarios {
 test "a map that can't be read is refused" with scenarios {
   with_tool(() => {
     expect run_command("book x --from top-left") == refused("x: no such file or folder")
-    write_file("bad", "1 2\r3")
-    expect run_command("book bad --from top-left")
-      == refused("bad: line 2: this row has 1 cell, but line 1 has 2. Mark bare ground with a dot")
+    expect run_on("book", "1 2\r3") == refused(
+      "field.map: line 2: this row has 1 cell, but line 1 has 2. Mark bare ground with a dot"
+    )
   })
 }
 
 test "measurements are mapped back to their plots, and compared with the checks" with scenarios {
   with_tool(() => {
-    write_file("yields", "4.5 4 NA 5")
-    expect run_command("compare map yields --from bottom-left") == printed("""
+    expect run_on("compare", small_map, "4.5 4 NA 5", from: :bottom_left) == printed("""
       plot,row,column,repeat,variety,check,measurement,check_mean,difference,check_plots
       1,3,1,2,1,no,4.5,4.50,0.00,2 4
       2,3,3,2,90,yes,4.0,5.00,-1.00,4
@@ -226,22 +233,21 @@ test "measurements are mapped back to their plots, and compared with the checks"
 
 test "a filled-in book is accepted only for the walk that it was made for" with scenarios {
   with_tool(() => {
-    blank = run_command("book map --from top-right --along columns").stdout
-    write_file("filled", "\u{feff}" + blank.replace(",\n", ",7\r\n"))
-    write_file("list", "7 7 7 7")
-    expect run_command("compare map filled --from top-right --along columns") == CommandResult {
-      stdout: run_command("compare map list --from top-right --along columns").stdout,
-    }
+    along = "--along columns"
+    blank = run_on("book", small_map, from: :top_right, options: along).stdout
+    filled = "\u{feff}" + blank.replace(",\n", ",7\r\n")
+    expect run_on("compare", small_map, filled, :top_right, along)
+      == CommandResult { stdout: run_on("compare", small_map, "7 7 7 7", :top_right, along).stdout }
 
-    result = run_command("compare map filled --from top-right")
+    result = run_on("compare", small_map, filled, from: :top_right)
     expect result.exit_code == 2 and result.stdout == ""
-    expect result.stderr.starts_with("fieldbook: filled: line 3: the walk is at row 1 column 1,")
+    expect result.stderr.starts_with("fieldbook: yields: line 3: the walk is at row 1 column 1,")
   })
 }
 
 test "a grid shows the walk and the results in the shape of the field" with scenarios {
   with_tool(() => {
-    expect run_command("book map --from bottom-left --format grid") == printed("""
+    expect run_on("book", small_map, from: :bottom_left, options: "--format grid") == printed("""
       Plot numbers (* is a check)
       row  c1   c2   c3
         1   4*   |    3
@@ -249,39 +255,36 @@ test "a grid shows the walk and the results in the shape of the field" with scen
         3   1    |    2*
       """)
 
-    write_file("yields", "4.5 4 NA 5")
-    expect run_command("compare map yields --from bottom-left --format grid") == printed("""
-      Measurements (* is a check)
-      row   c1   c2    c3
-        1  5.0*   |    NA
-        2    -    -     -
-        3  4.5    |   4.0*
+    expect run_on("compare", small_map, "4.5 4 NA 5", from: :bottom_left, options: "--format grid")
+      == printed("""
+        Measurements (* is a check)
+        row   c1   c2    c3
+          1  5.0*   |    NA
+          2    -    -     -
+          3  4.5    |   4.0*
 
-      Differences from the nearest checks (* is a check)
-      row    c1   c2      c3
-        1  1.00*   |      NA
-        2     -    -       -
-        3  0.00    |   -1.00*
-      """)
+        Differences from the nearest checks (* is a check)
+        row    c1   c2      c3
+          1  1.00*   |      NA
+          2     -    -       -
+          3  0.00    |   -1.00*
+        """)
   })
 }
 
 test "three checks are used unless another number is asked for" with scenarios {
   with_tool(() => {
-    write_file("strip", "checks: 9\n1 9 9 9 9")
-    write_file("yields", "5 1 2 3 4")
-    command = "compare strip yields --from top-left"
-    expect run_command(command).stdout.lines()[1] == "1,1,1,,1,no,5,2.0,3.0,2 3 4"
-    expect run_command("{command} --nearest 1").stdout.lines()[1] == "1,1,1,,1,no,5,1.0,4.0,2"
-    expect run_command("{command} --nearest 0").exit_code == 2
+    (map, yields) = ("checks: 9\n1 9 9 9 9", "5 1 2 3 4")
+    expect run_on("compare", map, yields).stdout.lines()[1] == "1,1,1,,1,no,5,2.0,3.0,2 3 4"
+    expect run_on("compare", map, yields, options: "--nearest 1").stdout.lines()[1]
+      == "1,1,1,,1,no,5,1.0,4.0,2"
+    expect run_on("compare", map, yields, options: "--nearest 0").exit_code == 2
   })
 }
 
 test "compare reports faulty repeats, and plots that have no checks" with scenarios {
   with_tool(() => {
-    write_file("unchecked", "[1] 2")
-    write_file("yields", "5 6")
-    result = run_command("compare unchecked yields --from top-left")
+    result = run_on("compare", "[1] 2", "5 6")
     expect result.exit_code == 1 and result.stdout.lines()[1] == "1,1,1,1,1,no,5,NA,NA,"
     expect result.stderr.lines() == [
       "fieldbook: plots outside the brackets: 1, the first at row 1 column 2",
@@ -293,21 +296,15 @@ test "compare reports faulty repeats, and plots that have no checks" with scenar
 
 test "measurements are refused if their count is wrong" with scenarios {
   with_tool(() => {
-    write_file("yields", "1 2 3 4 5")
-    expect run_command("compare map yields --from top-left")
+    expect run_on("compare", small_map, "1 2 3 4 5")
       == refused("yields: 5 measurements for 4 plots. Each plot needs one, or NA if it was lost")
   })
 }
 
-fn rank_of(map: Str, measurements: Str, options: Str = "--format csv") -> CommandResult {
-  write_file("field.map", map)
-  write_file("yields", measurements)
-  run_command("rank field.map yields --from top-left {options}")
-}
-
 test "a variety on poor ground ranks ahead of one with a higher mean" with scenarios {
   with_tool(() => {
-    result = rank_of("checks: 90 91\n90 1 91 | 90 2 91\n", "4 7 8 6 8 10", "--nearest 2")
+    result =
+      run_on("rank", "checks: 90 91\n90 1 91 | 90 2 91\n", "4 7 8 6 8 10", options: "--nearest 2")
     expect result == printed("""
       rank,variety,check,measured,lost,mean,adjusted,vs_checks
       1,91,yes,2,0,9.0,9.0,2.0
@@ -320,10 +317,11 @@ test "a variety on poor ground ranks ahead of one with a higher mean" with scena
 
 test "the lowest can be best, with ties sharing a rank and lost varieties last" with scenarios {
   with_tool(() => {
-    result = rank_of(
+    result = run_on(
+      "rank",
       "checks: 90 91\n[90 10 9 4 3 5 91]\n[90 10 9 4 3 5 91]\n",
       "1 3 2 NA NA 6 8 8 NA NA NA 4 3 1",
-      "--best low",
+      options: "--best low",
     )
     expect result == printed("""
       rank,variety,check,measured,lost,mean,adjusted,vs_checks
@@ -340,7 +338,7 @@ test "the lowest can be best, with ties sharing a rank and lost varieties last" 
 
 test "each step of a ranking uses the rounded value of the one before" with scenarios {
   with_tool(() => {
-    result = rank_of("checks: 9\n9 1 9 2 9 3 9\n", "1 2 1 2 1 2 2", "--nearest 1")
+    result = run_on("rank", "checks: 9\n9 1 9 2 9 3 9\n", "1 2 1 2 1 2 2", options: "--nearest 1")
     expect result == printed("""
       rank,variety,check,measured,lost,mean,adjusted,vs_checks
       1,1,no,1,0,2.0,2.3,0.9
@@ -353,45 +351,40 @@ test "each step of a ranking uses the rounded value of the one before" with scen
 
 test "a filled-in book is ranked as a table" with scenarios {
   with_tool(() => {
-    write_file(
-      "nursery",
-      """
-        # Spring nursery, two repeats
-        checks: 90 91
+    nursery = """
+      # Spring nursery, two repeats
+      checks: 90 91
 
-        [ 90  1  2  |   3  91
-           4 91  5  |  90   6 ]
-        ~~~~~~~~~~~~~~~~~~~~~~~
-        [  5  3 90  |   6   1
-          91  2  4  |  91   . ]
-        """,
-    )
-    write_file(
-      "filled",
+      [ 90  1  2  |   3  91
+         4 91  5  |  90   6 ]
+      ~~~~~~~~~~~~~~~~~~~~~~~
+      [  5  3 90  |   6   1
+        91  2  4  |  91   . ]
       """
-        plot,row,column,repeat,variety,check,measurement
-        1,1,6,1,91,yes,4.8
-        2,2,6,1,6,no,5.4
-        3,4,6,2,1,no,5.3
-        4,5,5,2,91,yes,4.6
-        5,4,5,2,6,no,4.9
-        6,2,5,1,90,yes,4.9
-        7,1,5,1,3,no,4.7
-        8,1,3,1,2,no,5.2
-        9,2,3,1,5,no,NA
-        10,4,3,2,90,yes,4.5
-        11,5,3,2,4,no,4.4
-        12,5,2,2,2,no,4.8
-        13,4,2,2,3,no,4.7
-        14,2,2,1,91,yes,4.4
-        15,1,2,1,1,no,5.6
-        16,1,1,1,90,yes,5.0
-        17,2,1,1,4,no,4.6
-        18,4,1,2,5,no,5.1
-        19,5,1,2,91,yes,4.1
-        """,
-    )
-    result = run_command("rank nursery filled --from top-right --along columns --format table")
+    filled = """
+      plot,row,column,repeat,variety,check,measurement
+      1,1,6,1,91,yes,4.8
+      2,2,6,1,6,no,5.4
+      3,4,6,2,1,no,5.3
+      4,5,5,2,91,yes,4.6
+      5,4,5,2,6,no,4.9
+      6,2,5,1,90,yes,4.9
+      7,1,5,1,3,no,4.7
+      8,1,3,1,2,no,5.2
+      9,2,3,1,5,no,NA
+      10,4,3,2,90,yes,4.5
+      11,5,3,2,4,no,4.4
+      12,5,2,2,2,no,4.8
+      13,4,2,2,3,no,4.7
+      14,2,2,1,91,yes,4.4
+      15,1,2,1,1,no,5.6
+      16,1,1,1,90,yes,5.0
+      17,2,1,1,4,no,4.6
+      18,4,1,2,5,no,5.1
+      19,5,1,2,91,yes,4.1
+      """
+    result =
+      run_on("rank", nursery, filled, from: :top_right, options: "--along columns --format table")
     expect result == printed("""
       rank  variety  check  measured  lost  mean  adjusted  vs_checks
          1        1     no         2     0  5.45      5.43       0.72
@@ -408,8 +401,12 @@ test "a filled-in book is ranked as a table" with scenarios {
 
 test "a ranking's grid shows the grounds and the adjusted measurements" with scenarios {
   with_tool(() => {
-    result =
-      rank_of("checks: 90 91\n90 1 | 91\n91 2 | 90\n", "4 5 9 7 NA 8", "--nearest 1 --format grid")
+    result = run_on(
+      "rank",
+      "checks: 90 91\n90 1 | 91\n91 2 | 90\n",
+      "4 5 9 7 NA 8",
+      options: "--nearest 1 --format grid",
+    )
     expect result == printed("""
       Ground (* is a check)
       row    c1     c2   c3    c4
@@ -426,7 +423,8 @@ test "a ranking's grid shows the grounds and the adjusted measurements" with sce
 
 test "a check with one measured plot is reported, and is still ranked" with scenarios {
   with_tool(() => {
-    result = rank_of("checks: 90 92\n90 1 92 2 92 3 90\n", "4 5 9 6 NA 8 6", "--nearest 1")
+    result =
+      run_on("rank", "checks: 90 92\n90 1 92 2 92 3 90\n", "4 5 9 6 NA 8 6", options: "--nearest 1")
     expect result
       == warned(["check 92 has fewer than two measured plots, so it adjusts nothing"], """
         rank,variety,check,measured,lost,mean,adjusted,vs_checks
@@ -441,7 +439,7 @@ test "a check with one measured plot is reported, and is still ranked" with scen
 
 test "with no checks, plain means are ranked and that's reported" with scenarios {
   with_tool(() => {
-    result = rank_of("[1 2 3]\n[2 2 1]\n", "4.1 5.0 4.4 4.6 5.1 5.1")
+    result = run_on("rank", "[1 2 3]\n[2 2 1]\n", "4.1 5.0 4.4 4.6 5.1 5.1")
     warnings = [
       "variety 2 is in repeat 2 more than once: row 2 column 1, row 2 column 2",
       "variety 3 is missing from repeat 2",
@@ -460,7 +458,8 @@ test "rank reports the map, then its unused checks in rising order, in every for
     with scenarios {
   with_tool(() => {
     map = "checks: 10 9 8\n[10 1 9] [9 1 1]"
-    result = rank_of(map, "4 5 NA NA 6 7", "--format {each(layout.Format.all).name}")
+    result =
+      run_on("rank", map, "4 5 NA NA 6 7", options: "--format {each(layout.Format.all).name}")
     expect result.exit_code == 1 and result.stdout != ""
     expect result.stderr.lines() == [
       "fieldbook: check 8 is declared but isn't on the map",
@@ -480,22 +479,23 @@ fn too_few_checks(count: Int) -> Text {
 test "rank reports having no more check plots than --nearest, and compare doesn't" with scenarios {
   with_tool(() => {
     (map, yields) = ("checks: 9\n9 1 . . . 2 9\n", "8 8 5 4")
-    expect rank_of(map, yields, "--nearest {each(2, 3)}") == warned([too_few_checks(2)], """
-      rank,variety,check,measured,lost,mean,adjusted,vs_checks
-      1,1,no,1,0,8.0,8.0,2.0
-      2,9,yes,2,0,6.0,6.0,0.0
-      3,2,no,1,0,5.0,5.0,-1.0
-      """)
+    expect run_on("rank", map, yields, options: "--nearest {each(2, 3)}")
+      == warned([too_few_checks(2)], """
+        rank,variety,check,measured,lost,mean,adjusted,vs_checks
+        1,1,no,1,0,8.0,8.0,2.0
+        2,9,yes,2,0,6.0,6.0,0.0
+        3,2,no,1,0,5.0,5.0,-1.0
+        """)
 
-    nearer = rank_of(map, yields, "--nearest 1")
+    nearer = run_on("rank", map, yields, options: "--nearest 1")
     expect nearer.exit_code == 0 and nearer.stdout.lines()[1] == "1,2,no,1,0,5.0,7.0,1.0"
-    expect compare_of(map, yields).exit_code == 0
+    expect run_on("compare", map, yields).exit_code == 0
   })
 }
 
 test "a lost check plot isn't one to adjust by" with scenarios {
   with_tool(() => {
-    result = rank_of("checks: 9\n9 1 9 . 9 2 9\n", "8\n8\n6\nNA\n5\n4\n\n\n")
+    result = run_on("rank", "checks: 9\n9 1 9 . 9 2 9\n", "8\n8\n6\nNA\n5\n4\n\n\n")
     expect result == warned([too_few_checks(3)], """
       rank,variety,check,measured,lost,mean,adjusted,vs_checks
       1,1,no,1,0,8.0,8.0,2.0
@@ -508,7 +508,7 @@ test "a lost check plot isn't one to adjust by" with scenarios {
 test "having few check plots is reported last, and a lone check plot isn't counted" with scenarios {
   with_tool(() => {
     options = "--nearest 2 --format {each(layout.Format.all).name}"
-    result = rank_of("checks: 7 8 9\n9 1 8 9", "4 5 6 7", options)
+    result = run_on("rank", "checks: 7 8 9\n9 1 8 9", "4 5 6 7", :top_left, options)
     expect result.exit_code == 1 and result.stdout != ""
     expect result.stderr.lines() == [
       "fieldbook: check 7 is declared but isn't on the map",
@@ -521,21 +521,23 @@ test "having few check plots is reported last, and a lone check plot isn't count
 test "a field that was wholly lost is still listed" with scenarios {
   with_tool(() => {
     warning = "no checks to adjust by, so plain means are ranked"
-    expect rank_of("2 1", "NA NA") == warned([warning], """
-      rank,variety,check,measured,lost,mean,adjusted,vs_checks
-      NA,1,no,0,1,NA,NA,NA
-      NA,2,no,0,1,NA,NA,NA
-      """)
+    expect run_on("rank", "2 1", "NA NA", options: each("", "--format csv"))
+      == warned([warning], """
+        rank,variety,check,measured,lost,mean,adjusted,vs_checks
+        NA,1,no,0,1,NA,NA,NA
+        NA,2,no,0,1,NA,NA,NA
+        """)
   })
 }
 
 test "rank refuses what compare does" with scenarios {
   with_tool(() => {
-    expect rank_of("checks: 9\n9 1 | 2 9\n", "4 5 6 7 8")
+    expect run_on("rank", "checks: 9\n9 1 | 2 9\n", "4 5 6 7 8")
       == refused("yields: 5 measurements for 4 plots. Each plot needs one, or NA if it was lost")
 
     write_file("typo", "1 2 x 4")
-    write_file("unwalked", run_command("book map --from top-right").stdout.replace(",\n", ",7\n"))
+    other_book = run_on("book", small_map, from: :top_right).stdout
+    write_file("unwalked", other_book.replace(",\n", ",7\n"))
     arguments = each("map typo", "map unwalked", "map missing", "typo yields", "missing yields")
     result = run_command("rank {arguments} --from top-left")
     expect result.exit_code == 2 and result == run_command("compare {arguments} --from top-left")
@@ -553,16 +555,10 @@ test "rank needs a corner, and refuses options that make no sense" with scenario
 
 const six_plots = "checks: 90\n90 1 | 2\n 3 4 | 90\n"
 
-fn compare_of(map: Str, measurements: Str, options: Str = "--from top-left") -> CommandResult {
-  write_file("field.map", map)
-  write_file("yields", measurements)
-  run_command("compare field.map yields {options}")
-}
-
 test "a logger's sheet is compared in walking order" with scenarios {
   with_tool(() => {
     sheet = "plot,measurement\n3,6\n4,7\n5,NA\n2,5\n1,4\n6,3\n"
-    expect compare_of(six_plots, sheet, "--from top-left --nearest 1") == printed("""
+    expect run_on("compare", six_plots, sheet, options: "--nearest 1") == printed("""
       plot,row,column,repeat,variety,check,measurement,check_mean,difference,check_plots
       1,1,1,,90,yes,4,7.0,-3.0,4
       2,1,2,,1,no,5,4.0,1.0,1
@@ -576,32 +572,30 @@ test "a logger's sheet is compared in walking order" with scenarios {
 
 test "a sorted book is ranked, but only for the walk that it was made for" with scenarios {
   with_tool(() => {
-    write_file("field.map", "checks: 90 91\n[ 90 1 2 91 ]\n~~~~~~~~~~~~~\n[ 2 91 90 1 ]\n")
-    write_file(
-      "sorted",
+    map = "checks: 90 91\n[ 90 1 2 91 ]\n~~~~~~~~~~~~~\n[ 2 91 90 1 ]\n"
+    sorted = """
+      plot,row,column,repeat,variety,check,measurement
+      1,3,4,2,1,no,5.5
+      6,1,2,1,1,no,NA
+      3,1,3,1,2,no,5.1
+      8,3,1,2,2,no,5.0
+      4,3,3,2,90,yes,6.0
+      7,1,1,1,90,yes,5.3
+      2,1,4,1,91,yes,4.4
+      5,3,2,2,91,yes,4.8
       """
-        plot,row,column,repeat,variety,check,measurement
-        1,3,4,2,1,no,5.5
-        6,1,2,1,1,no,NA
-        3,1,3,1,2,no,5.1
-        8,3,1,2,2,no,5.0
-        4,3,3,2,90,yes,6.0
-        7,1,1,1,90,yes,5.3
-        2,1,4,1,91,yes,4.4
-        5,3,2,2,91,yes,4.8
-        """,
-    )
-    expect run_command("rank field.map sorted --from bottom-right --along columns") == printed("""
-      rank,variety,check,measured,lost,mean,adjusted,vs_checks
-      1,90,yes,2,0,5.65,5.65,0.52
-      2,1,no,1,1,5.50,5.38,0.25
-      3,2,no,2,0,5.05,5.05,-0.08
-      4,91,yes,2,0,4.60,4.60,-0.53
-      """)
+    expect run_on("rank", map, sorted, from: :bottom_right, options: "--along columns")
+      == printed("""
+        rank,variety,check,measured,lost,mean,adjusted,vs_checks
+        1,90,yes,2,0,5.65,5.65,0.52
+        2,1,no,1,1,5.50,5.38,0.25
+        3,2,no,2,0,5.05,5.05,-0.08
+        4,91,yes,2,0,4.60,4.60,-0.53
+        """)
 
-    result = run_command("rank field.map sorted --from top-left")
+    result = run_on("rank", map, sorted)
     expect result.exit_code == 2 and result.stdout == ""
-    expect result.stderr.starts_with("fieldbook: sorted: line 2: the walk is at row 1 column 1,")
+    expect result.stderr.starts_with("fieldbook: yields: line 2: the walk is at row 1 column 1,")
   })
 }
 
@@ -617,30 +611,30 @@ test "a sheet's plot numbers are those of the walk that was asked for" with scen
       3.5;09:24;1
       2.5;09:30;2
       """
-    expect compare_of(six_plots, sheet, "--from bottom-left --nearest 1 --format grid")
-      == printed("""
-        Measurements (* is a check)
-        row   c1    c2   c3    c4
-          1  4.5*  5.5    |   6.5
-          2  3.5   2.5    |   7.5*
+    options = "--nearest 1 --format grid"
+    expect run_on("compare", six_plots, sheet, :bottom_left, options) == printed("""
+      Measurements (* is a check)
+      row   c1    c2   c3    c4
+        1  4.5*  5.5    |   6.5
+        2  3.5   2.5    |   7.5*
 
-        Differences from the nearest checks (* is a check)
-        row     c1      c2   c3      c4
-          1  -3.00*   1.00    |   -1.00
-          2  -1.00   -2.00    |    3.00*
-        """)
+      Differences from the nearest checks (* is a check)
+      row     c1      c2   c3      c4
+        1  -3.00*   1.00    |   -1.00
+        2  -1.00   -2.00    |    3.00*
+      """)
   })
 }
 
 test "a sheet is refused unless it has each plot once, with a measurement" with scenarios {
   with_tool(() => {
-    expect rank_of(six_plots, "plot,measurement\n1,4\n2,5\n3,6\n4,7\n02,5\n6,3\n")
+    expect run_on("rank", six_plots, "plot,measurement\n1,4\n2,5\n3,6\n4,7\n02,5\n6,3\n")
       == refused("yields: line 6: plot 2 is listed twice")
-    expect compare_of(six_plots, "plot,measurement\n1,4\n2,5\n17,6\n4,7\n5,2\n6,3\n")
+    expect run_on("compare", six_plots, "plot,measurement\n1,4\n2,5\n17,6\n4,7\n5,2\n6,3\n")
       == refused(`yields: line 4: "17" isn't a plot in the walk`)
-    expect compare_of(six_plots, "plot,measurement\n6,3\n1,4\n2,5\n4,7\n5,2\n")
+    expect run_on("compare", six_plots, "plot,measurement\n6,3\n1,4\n2,5\n4,7\n5,2\n")
       == refused("yields: 5 measurements for 6 plots. Each plot needs one, or NA if it was lost")
-    expect rank_of(six_plots, "plot,measurement\n6,3\n1,4\n2,5\n4,7\n3,\n5,2\n")
+    expect run_on("rank", six_plots, "plot,measurement\n6,3\n1,4\n2,5\n4,7\n3,\n5,2\n")
       == refused("yields: line 6: the measurement is empty. Write NA if the plot was lost")
   })
 }
@@ -656,7 +650,7 @@ test "a book with no plot numbers is read in walking order" with scenarios {
       2,2,4,NA
       2,1,3,3
       """
-    expect rank_of(six_plots, book, "--nearest 1") == printed("""
+    expect run_on("rank", six_plots, book, options: "--nearest 1") == printed("""
       rank,variety,check,measured,lost,mean,adjusted,vs_checks
       1,1,no,1,0,5.0,6.5,1.0
       2,90,yes,2,0,5.5,5.5,0.0
@@ -671,7 +665,7 @@ const four_plots = "checks: 9\n9 1 2 9\n"
 
 test "a blank line in a pasted column is refused, though the count is right" with scenarios {
   with_tool(() => {
-    expect compare_of(four_plots, "4\n\n2\n4\n3.3\n")
+    expect run_on("compare", four_plots, "4\n\n2\n4\n3.3\n")
       == refused("yields: line 2: the measurement is empty. Write NA if the plot was lost")
   })
 }
@@ -679,7 +673,7 @@ test "a blank line in a pasted column is refused, though the count is right" wit
 test "blank lines are skipped in a list with several values on a line" with scenarios {
   with_tool(() => {
     map = "checks: 9\n9 1 | 2\n3 4 | 9\n"
-    expect compare_of(map, "\n4 5 6\n\n7 NA\n3\n", "--from top-left --nearest 1") == printed("""
+    expect run_on("compare", map, "\n4 5 6\n\n7 NA\n3\n", options: "--nearest 1") == printed("""
       plot,row,column,repeat,variety,check,measurement,check_mean,difference,check_plots
       1,1,1,,9,yes,4,7.0,-3.0,4
       2,1,2,,1,no,5,4.0,1.0,1
@@ -693,9 +687,8 @@ test "blank lines are skipped in a list with several values on a line" with scen
 
 test "a variety that was saved as 9.0 still shows a wrong corner" with scenarios {
   with_tool(() => {
-    write_file("field.map", four_plots)
-    write_file("yields", "plot,variety,measurement\n1,9.0,4\n2,1.0,8\n3,2.0,2\n4,9.0,4\n")
-    expect run_command("rank field.map yields --from top-right") == refused(
+    yields = "plot,variety,measurement\n1,9.0,4\n2,1.0,8\n3,2.0,2\n4,9.0,4\n"
+    expect run_on("rank", four_plots, yields, from: :top_right) == refused(
       "yields: line 3: the walk is at row 1 column 3, variety 2, but the book has variety 1.0. "
         + "Check its order, the map, --from and --along"
     )
@@ -719,15 +712,15 @@ test "a book that was saved with points and zeros is accepted from its own corne
       1.0,3.0,02.0,2
       1.0,4.0,9.0,6
       """
-    expect compare_of(four_plots, book) == printed(four_plots_compared)
-    expect compare_of(four_plots, book, "--from top-right").exit_code == 2
+    expect run_on("compare", four_plots, book) == printed(four_plots_compared)
+    expect run_on("compare", four_plots, book, from: :top_right).exit_code == 2
   })
 }
 
 test "a no-break space after a heading doesn't hide a wrong corner" with scenarios {
   with_tool(() => {
     sheet = "plot,variety\u{a0},measurement\n1,9,4\n2,1,8\n3,2,2\n4,9,4\n"
-    expect compare_of(four_plots, sheet, "--from top-right") == refused(
+    expect run_on("compare", four_plots, sheet, from: :top_right) == refused(
       "yields: line 3: the walk is at row 1 column 3, variety 2, but the book has variety 1. "
         + "Check its order, the map, --from and --along"
     )
@@ -743,7 +736,7 @@ test "a whole book with plot numbers may have names and blanks" with scenarios {
       2,,2,1,8
       3,1,3,,2
       """
-    expect compare_of(four_plots, book) == printed(four_plots_compared)
+    expect run_on("compare", four_plots, book) == printed(four_plots_compared)
   })
 }
 
@@ -756,8 +749,8 @@ test "a book that names its varieties still shows a wrong corner" with scenarios
       3,1,3,Brock,2
       4,1,4,Chinook,6
       """
-    expect compare_of(four_plots, book) == printed(four_plots_compared)
-    expect compare_of(four_plots, book, "--from top-right") == refused(
+    expect run_on("compare", four_plots, book) == printed(four_plots_compared)
+    expect run_on("compare", four_plots, book, from: :top_right) == refused(
       "yields: line 2: the walk is at row 1 column 4, variety 9, but the book has row 1 column 1, "
         + "variety Chinook. Check its order, the map, --from and --along"
     )
@@ -766,12 +759,12 @@ test "a book that names its varieties still shows a wrong corner" with scenarios
 
 test "repeats that lie side by side are walked and checked" with scenarios {
   with_tool(() => {
-    write_file("field.map", "checks: 9\n[A: 1 2] | [B: 9 1]\n[A: 9 3] | [B: 2 2]\n")
+    map = "checks: 9\n[A: 1 2] | [B: 9 1]\n[A: 9 3] | [B: 2 2]\n"
     warnings = [
       "variety 2 is in repeat B more than once: row 2 column 4, row 2 column 5",
       "variety 3 is missing from repeat B",
     ]
-    result = run_command("book field.map --from bottom-right --along columns --format table")
+    result = run_on("book", map, from: :bottom_right, options: "--along columns --format table")
     expect result == warned(warnings, """
       plot  row  column  repeat  variety  check  measurement
          1    2       5       B        2     no
@@ -788,8 +781,8 @@ test "repeats that lie side by side are walked and checked" with scenarios {
 
 test "a book's grid keeps the paths and the bare ground" with scenarios {
   with_tool(() => {
-    write_file("field.map", "checks: 90\n . 1 | 90\n~~~~~~~~~\n90 2 |  3\n 4 . |  5\n")
-    expect run_command("book field.map --from top-right --format grid") == printed("""
+    map = "checks: 90\n . 1 | 90\n~~~~~~~~~\n90 2 |  3\n 4 . |  5\n"
+    expect run_on("book", map, from: :top_right, options: "--format grid") == printed("""
       Plot numbers (* is a check)
       row  c1   c2   c3   c4
         1   .    2    |    1*
@@ -802,7 +795,7 @@ test "a book's grid keeps the paths and the bare ground" with scenarios {
 
 test "a short row is refused, even below a path" with scenarios {
   with_tool(() => {
-    expect book_of("checks: 9\n9 1 | 2\n-------\n3 4 9\n") == refused(
+    expect run_on("book", "checks: 9\n9 1 | 2\n-------\n3 4 9\n") == refused(
       "field.map: line 4: this row has 3 cells, but line 2 has 4. Mark bare ground with a dot"
     )
   })
@@ -811,7 +804,7 @@ test "a short row is refused, even below a path" with scenarios {
 test "a table shows measurements alike, however they were written" with scenarios {
   with_tool(() => {
     (map, yields) = ("checks: 8 9\n8 1 9\n2 3 4\n9 5 8\n", "1e1 12 11\nna 9 -2\n010 1.5e1 10.00\n")
-    expect compare_of(map, yields, "--from top-left --format table") == printed("""
+    expect run_on("compare", map, yields, options: "--format table") == printed("""
       plot  row  column  repeat  variety  check  measurement  check_mean  difference  check_plots
          1    1       1                8    yes           10        10.3        -0.3        3 7 9
          2    1       2                1     no           12        10.3         1.7      1 3 7 9
@@ -829,7 +822,7 @@ test "a table shows measurements alike, however they were written" with scenario
 test "a lone measured check is reported as having no check to be compared with" with scenarios {
   with_tool(() => {
     warning = "1 plot has no measured check to be compared with"
-    expect compare_of(four_plots, "4.5 5 NA NA\n") == warned([warning], """
+    expect run_on("compare", four_plots, "4.5 5 NA NA\n") == warned([warning], """
       plot,row,column,repeat,variety,check,measurement,check_mean,difference,check_plots
       1,1,1,,9,yes,4.5,NA,NA,
       2,1,2,,1,no,5.0,4.50,0.50,1
@@ -842,7 +835,7 @@ test "a lone measured check is reported as having no check to be compared with" 
 test "a book with no plot numbers may have signs on its rows and columns" with scenarios {
   with_tool(() => {
     book = "Variety;Row;Column;Measurement\n9;+1;+4;6\n2;1;+3;2\n1;1;2;8\n9;1;1;4\n"
-    expect compare_of(four_plots, book, "--from top-right") == printed("""
+    expect run_on("compare", four_plots, book, from: :top_right) == printed("""
       plot,row,column,repeat,variety,check,measurement,check_mean,difference,check_plots
       1,1,4,,9,yes,6,4.0,2.0,4
       2,1,3,,2,no,2,5.0,-3.0,1 4
@@ -855,7 +848,7 @@ test "a book with no plot numbers may have signs on its rows and columns" with s
 test "a book with no plot numbers can't name a variety" with scenarios {
   with_tool(() => {
     book = "row,column,variety,measurement\n1,1,9,4\n1,2,Avalon,8\n1,3,2,2\n1,4,9,6\n"
-    expect compare_of(four_plots, book) == refused(
+    expect run_on("compare", four_plots, book) == refused(
       "yields: line 3: the walk is at row 1 column 2, variety 1, but the book has row 1 column 2, "
         + "variety Avalon. Check its order, the map, --from and --along"
     )
@@ -865,7 +858,7 @@ test "a book with no plot numbers can't name a variety" with scenarios {
 test "signs and fractions go unchecked in a sheet with plot numbers" with scenarios {
   with_tool(() => {
     sheet = "plot,row,column,variety,measurement\n3,-1,3,2.5,2\n1,+2,1,9,4\n4,1,4,9,6\n2,1,2,1,8\n"
-    expect rank_of(four_plots, sheet, "--nearest 1 --best low") == printed("""
+    expect run_on("rank", four_plots, sheet, options: "--nearest 1 --best low") == printed("""
       rank,variety,check,measured,lost,mean,adjusted,vs_checks
       1,2,no,1,0,2.0,1.0,-4.0
       2,9,yes,2,0,5.0,5.0,0.0
@@ -919,10 +912,6 @@ fn expected_comparison(walked: [(Int, Int, Sown)], index: Int, wanted: Int) -> T
 type Tenths = Decimal(1)
 type FewChecks = Int where 1 <= it <= 5
 
-fn flags(route: walk.Route) -> Text {
-  "--from {route.start.name.replace("_", "-")} --along {route.along.name}"
-}
-
 test "compare matches a slow model" (grid: List<[Sown?; 4]>, route: walk.Route, wanted: FewChecks)
     with scenarios {
   varieties = grid.map(row => varieties_of(row))
@@ -947,11 +936,10 @@ test "compare matches a slow model" (grid: List<[Sown?; 4]>, route: walk.Route, 
   }
 
   with_tool(() => {
-    write_file("drawn", map)
-    write_file("values", values.join("\n"))
-    result = run_command("compare drawn values {flags(route)} --nearest {wanted}")
+    options = "--along {route.along.name} --nearest {wanted}"
+    result = run_on("compare", map, values.join("\n"), route.start, options)
     if walked.is_empty() {
-      expect result == refused("drawn: the map has no plots")
+      expect result == refused("field.map: the map has no plots")
     } else {
       expect result.stdout.lines()[1..].join("\n") == expected.join("\n")
     }
@@ -1047,27 +1035,25 @@ test "a book is written, filled in and mapped back, with its slips and faults re
   }
 
   with_tool(() => {
-    write_file("drawn", drawn.text)
-    write_file("filled", filled)
-    write_file("list", list)
-    write_file("logged", "measurement,plot\n" + logged.sorted().join("\n"))  // In reading order.
-    expect run_command("book drawn {flags(route)}") == CommandResult {
+    along = "--along {route.along.name}"
+    expect run_on("book", drawn.text, none, route.start, along) == CommandResult {
       exit_code: if reports == "" { 0 } else { 1 },
       stdout: blank,
       stderr: reports,
     }
 
-    result = run_command("compare drawn filled {flags(route)}")
+    result = run_on("compare", drawn.text, filled, route.start, along)
     expect result.stdout.lines().map(line => line.split(',').list()[..7].join(",") + "\n").join("")
       == filled
     expect result.stderr.starts_with(reports)
     expect result.stderr[reports.size..].lines().all(line => line.contains("no measured check"))
-    expect run_command("compare drawn list {flags(route)}") == result
-    expect run_command("compare drawn logged {flags(route)}") == result
+    expect run_on("compare", drawn.text, list, route.start, along) == result
+    sheet = "measurement,plot\n" + logged.sorted().join("\n")  // In reading order.
+    expect run_on("compare", drawn.text, sheet, route.start, along) == result
 
     // A grid has a title and headings above its rows, and each row starts with its number.
-    numbers = run_command("book drawn {flags(route)} --format grid").stdout
-    values = run_command("compare drawn list {flags(route)} --format grid").stdout
+    numbers = run_on("book", drawn.text, none, route.start, "{along} --format grid").stdout
+    values = run_on("compare", drawn.text, list, route.start, "{along} --format grid").stdout
     for index, plot in walked {
       (row, column) = (plot.at.row, plot.at.column)
       star = if drawn.field.checks.has(plot.variety) { "*" } else { "" }
@@ -1115,17 +1101,16 @@ test "rank matches a slow model" (
   trial = trial_of(walked, drawn.field.checks, harvest, wanted)
   reports = expected_slips(drawn, walked) + expected_faults(drawn.field, walked) + trial.reports()
   with_tool(() => {
-    write_file("drawn", drawn.text)
-    write_file("values", measurements_of(trial))
-    command = "rank drawn values {flags(route)} --nearest {wanted} --best {best.name}"
-    expect run_command(command) == CommandResult {
+    yields = measurements_of(trial)
+    options = "--along {route.along.name} --nearest {wanted} --best {best.name}"
+    expect run_on("rank", drawn.text, yields, route.start, options) == CommandResult {
       exit_code: if reports == "" { 0 } else { 1 },
       stdout: trial.ranking(best is :low),
       stderr: reports,
     }
 
     // Each drawing has a title and headings above its rows, and each row starts with its number.
-    grids = run_command("{command} --format grid").stdout
+    grids = run_on("rank", drawn.text, yields, route.start, "{options} --format grid").stdout
     (grounds, some(adjusted)) = grids.cut_text("\n\n") else panic("there are two drawings")
     for harvested in trial.plots {
       plot = harvested.plot
@@ -1163,8 +1148,8 @@ test "making a check better or worse moves no other variety" (
 
   with_tool(() => {
     map = drawn.text + "\nchecks: 0 1"
-    before = rank_of(map, measurements_of(trial), "--nearest {wanted}")
-    after = rank_of(map, measurements_of(shifted), "--nearest {wanted}")
+    before = run_on("rank", map, measurements_of(trial), options: "--nearest {wanted}")
+    after = run_on("rank", map, measurements_of(shifted), options: "--nearest {wanted}")
     expect others_adjusted(after.stdout) == others_adjusted(before.stdout)
   })
 }
@@ -1206,7 +1191,7 @@ test "a pasted map is reported at the first row that slid, or else no plot has m
   }
 
   with_tool(() => {
-    result = book_of(map)
+    result = run_on("book", map)
     if first_slid is some(line) {
       expect result.exit_code == 1
       expect result.stderr
