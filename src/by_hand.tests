@@ -7,6 +7,23 @@ pub data Harvested { plot: Plot, value: Int? }
 // The values are in units of the last place of the means, so every rounding is to a whole number.
 pub data Trial { plots: List<Harvested>, checks: List<u64>, places: Int, wanted: Int }
 
+// Measurements in tenths, which are used over again if there are more plots. None is a lost plot.
+pub type Harvest = [i8?; 11]
+
+// The means have one place if every measurement is whole, and otherwise two.
+pub fn trial_of(walked: [Plot], checks: Set<u64>, harvest: Harvest, wanted: Int) -> Trial {
+  tenths = List.filled_by(walked.size, i => harvest[i % harvest.size].map(value => Int(value)))
+  (places, scale) = if tenths.all(value => (value else 0) % 10 == 0) { (1, 1) } else { (2, 10) }
+  plots = List.filled_by(walked.size, i => Harvested {
+    plot: walked[i],
+    value: tenths[i].map(value => value * scale),
+  })
+
+  Trial { plots, checks: checks.keys(), places, wanted }
+}
+
+pub fn Trial.measurements(self) -> Text { @plots.map(each => @shown(each.value)).join(" ") }
+
 // A half goes away from zero.
 fn divided(total: Int, count: Int) -> Int {
   total.sign() * (total.abs() / count + Int(2 * (total.abs() % count) >= count))

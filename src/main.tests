@@ -1,9 +1,10 @@
 // These tests run the real main on a simulated machine.
 import server/scenarios { CommandResult, run_command, start_command, write_file }
-import ./by_hand { Harvested, Trial }
-import ./field { Field, Plot }
-import ./on_foot { walk_on_foot }
-import ./sketches { Drawn, FewVarieties, Sketch }
+import ./by_hand { Harvest, trial_of }
+import ./on_foot { expected_walk, walk_on_foot }
+import ./proofread { expected_reports }
+import ./side_by_side { Sown, expected_comparison, varieties_of }
+import ./sketches { FewVarieties, Sketch }
 
 const small_map = """
   checks: 90
@@ -875,41 +876,6 @@ test "a reader that goes away ends the tool with 141" with scenarios {
   })
 }
 
-// Variety 0 is the check, and a value of none is a lost plot.
-data Sown { is_check: Bool, value: i8? }
-
-fn varieties_of(row: [Sown?; 4]) -> [u8?; 4] {
-  var varieties: [u8?; 4] = [none; 4]
-  for index, cell in row {
-    if cell is some(sown) {
-      varieties[index] = if sown.is_check { 0 } else { 1 }
-    }
-  }
-
-  varieties
-}
-
-// Works out a plot's check mean, difference and checks slowly, from README.md's words.
-fn expected_comparison(walked: [(Int, Int, Sown)], index: Int, wanted: Int) -> Text {
-  (row, column, sown) = walked[index]
-  var checks = List<(Int, Int, Int)>()  // Square distance, plot number and value.
-  for other_index, (other_row, other_column, other) in walked {
-    if other_index != index and other.is_check and other.value is some(value) {
-      distance = (row - other_row).pow(2) + (column - other_column).pow(2)
-      checks.push((distance, other_index + 1, value))
-    }
-  }
-
-  checks.sort()
-  furthest = checks.first_items(wanted).last() else return "NA,NA,"
-  used = checks.filter(check => check.0 <= furthest.0)
-  mean = Tenths.from_ratio(used.sum(check => check.2), used.size, :half_up) else panic("it's small")
-  difference = sown.value.map(value => (Tenths(value) - mean).text()) else "NA"
-  numbers = used.map(check => check.1).sorted().map(number => "{number}").join(" ")
-  "{mean},{difference},{numbers}"
-}
-
-type Tenths = Decimal(1)
 type FewChecks = Int where 1 <= it <= 5
 
 test "compare matches a slow model" (grid: List<[Sown?; 4]>, route: walk.Route, wanted: FewChecks)
@@ -946,70 +912,6 @@ test "compare matches a slow model" (grid: List<[Sown?; 4]>, route: walk.Route, 
   })
 }
 
-// The plots of a sketch's field in walking order, each with its repeat.
-fn expected_walk(field: Field, route: walk.Route) -> List<Plot> {
-  var grid = List<[u8?; 4]>(), repeat_at = Map<(Int, Int), Text>()
-  for row_index, row in field.rows {
-    grid.push([none; 4])
-    for column_index, cell in row {
-      :planted(variety, repeat) = cell else continue
-      grid[row_index][column_index] = u8(variety)
-      if repeat is some(name) { repeat_at[(row_index + 1, column_index + 1)] = name }
-    }
-  }
-
-  walk_on_foot(grid, route.start, route.along)
-    .map(plot => Plot { ..plot, repeat: repeat_at.get((plot.at.row, plot.at.column)) })
-}
-
-fn expected_slips(drawn: Drawn, walked: [Plot]) -> Text {
-  var report = ""
-  for line in drawn.commented_rows {
-    report += "fieldbook: line {line} starts with #, so its plots were left out\n"
-  }
-
-  if drawn.first_empty_cell is some(line) {
-    report += "fieldbook: line {line} has an empty cell. Mark bare ground with a dot\n"
-  }
-
-  for variety in [u64(0), 1, 2, 3] {
-    if drawn.field.checks.has(variety) and walked.all(plot => plot.variety != variety) {
-      report += "fieldbook: check {variety} is declared but isn't on the map\n"
-    }
-  }
-
-  outside = walked
-    .filter(plot => plot.repeat is none and not drawn.field.checks.has(plot.variety))
-    .map(plot => (plot.at.row, plot.at.column))
-  if not drawn.field.repeats.is_empty() and outside.min() is some((row, column)) {
-    place = "row {row} column {column}"
-    report += "fieldbook: plots outside the brackets: {outside.size}, the first at {place}\n"
-  }
-
-  report
-}
-
-fn expected_faults(field: Field, walked: [Plot]) -> Text {
-  plots = walked.sorted_by(plot => (plot.at.row, plot.at.column))
-  var report = ""
-  for repeat in field.repeats {
-    for variety in [u64(0), 1, 2, 3] {
-      sown = plots.filter(plot => plot.variety == variety)
-      if sown.is_empty() or field.checks.has(variety) { continue }
-      places = sown
-        .filter(plot => plot.repeat == repeat)
-        .map(plot => "row {plot.at.row} column {plot.at.column}")
-      start = "fieldbook: variety {variety} is"
-      if places.is_empty() { report += "{start} missing from repeat {repeat}\n" }
-      if places.size > 1 {
-        report += "{start} in repeat {repeat} more than once: {places.join(", ")}\n"
-      }
-    }
-  }
-
-  report
-}
-
 test "a book is written, filled in and mapped back, with its slips and faults reported" (
   sketch: Sketch,
   route: walk.Route,
@@ -1017,7 +919,7 @@ test "a book is written, filled in and mapped back, with its slips and faults re
   if not sketch.has_plot() { return }
   drawn = sketch.draw()
   walked = expected_walk(drawn.field, route)
-  reports = expected_slips(drawn, walked) + expected_faults(drawn.field, walked)
+  reports = expected_reports(drawn, walked)
 
   // Each measurement spells out where it was taken.
   headings = "plot,row,column,repeat,variety,check,measurement"
@@ -1063,25 +965,6 @@ test "a book is written, filled in and mapped back, with its slips and faults re
   })
 }
 
-// Measurements in tenths, which are used over again if there are more plots. None is a lost plot.
-type Harvest = [i8?; 11]
-
-// The means have one place if every measurement is whole, and otherwise two.
-fn trial_of(walked: [Plot], checks: Set<u64>, harvest: Harvest, wanted: Int) -> Trial {
-  tenths = List.filled_by(walked.size, i => harvest[i % harvest.size].map(value => Int(value)))
-  (places, scale) = if tenths.all(value => (value else 0) % 10 == 0) { (1, 1) } else { (2, 10) }
-  plots = List.filled_by(walked.size, i => Harvested {
-    plot: walked[i],
-    value: tenths[i].map(value => value * scale),
-  })
-
-  Trial { plots, checks: checks.keys(), places, wanted }
-}
-
-fn measurements_of(trial: Trial) -> Text {
-  trial.plots.map(each => trial.shown(each.value)).join(" ")
-}
-
 test "rank matches a slow model" (
   sketch: Sketch,
   more_checks: [FewVarieties?; 2],
@@ -1099,9 +982,9 @@ test "rank matches a slow model" (
 
   walked = expected_walk(drawn.field, route)
   trial = trial_of(walked, drawn.field.checks, harvest, wanted)
-  reports = expected_slips(drawn, walked) + expected_faults(drawn.field, walked) + trial.reports()
+  reports = expected_reports(drawn, walked) + trial.reports()
   with_tool(() => {
-    yields = measurements_of(trial)
+    yields = trial.measurements()
     options = "--along {route.along.name} --nearest {wanted} --best {best.name}"
     expect run_on("rank", drawn.text, yields, route.start, options) == CommandResult {
       exit_code: if reports == "" { 0 } else { 1 },
@@ -1148,8 +1031,8 @@ test "making a check better or worse moves no other variety" (
 
   with_tool(() => {
     map = drawn.text + "\nchecks: 0 1"
-    before = run_on("rank", map, measurements_of(trial), options: "--nearest {wanted}")
-    after = run_on("rank", map, measurements_of(shifted), options: "--nearest {wanted}")
+    before = run_on("rank", map, trial.measurements(), options: "--nearest {wanted}")
+    after = run_on("rank", map, shifted.measurements(), options: "--nearest {wanted}")
     expect others_adjusted(after.stdout) == others_adjusted(before.stdout)
   })
 }

@@ -1,6 +1,6 @@
 // A slow model of the walk.
-import ./field { Plot, Position }
-import ./walk { Along, Corner }
+import ./field { Field, Plot, Position }
+import ./walk { Along, Corner, Route }
 
 // Steps through the grid cell by cell, as a person would.
 pub fn walk_on_foot(grid: [[u8?; 4]], start: Corner, along: Along) -> List<Plot> {
@@ -24,4 +24,20 @@ pub fn walk_on_foot(grid: [[u8?; 4]], start: Corner, along: Along) -> List<Plot>
   }
 
   visited
+}
+
+// The plots of a sketch's field in walking order, each with its repeat.
+pub fn expected_walk(field: Field, route: Route) -> List<Plot> {
+  var grid = List<[u8?; 4]>(), repeat_at = Map<(Int, Int), Text>()
+  for row_index, row in field.rows {
+    grid.push([none; 4])
+    for column_index, cell in row {
+      :planted(variety, repeat) = cell else continue
+      grid[row_index][column_index] = u8(variety)
+      if repeat is some(name) { repeat_at[(row_index + 1, column_index + 1)] = name }
+    }
+  }
+
+  walk_on_foot(grid, route.start, route.along)
+    .map(plot => Plot { ..plot, repeat: repeat_at.get((plot.at.row, plot.at.column)) })
 }
