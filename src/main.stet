@@ -2,11 +2,12 @@
 import cli
 import io
 import system
+import ./field { Plot }
 import ./field_map { FieldMap }
 import ./ground
 import ./nearest
 import ./ranking
-import ./readings
+import ./readings { Reading }
 import ./repeats
 import ./results
 import ./layout
@@ -66,20 +67,62 @@ fn read_typed<T: Owned>(file: cli.File, parse: fn(Str) -> T fails typed.Mistake)
   parse(typed.decode(bytes)) catch mistake { fail Refusal { message: "{file.text()}: {mistake}" } }
 }
 
-data Output { text: Text, warnings: List<Text> }
+data WalkedMap { map: FieldMap, plots: List<Plot> }
 
-spec fn warns_of(warnings: [Text], map: FieldMap) -> Bool {
-  found = slips.find_slips(map)
-  (every i, slip in found { warnings.get(i) == "{slip}" })
-    and every i, fault in repeats.find_faults(map.field) {
-      warnings.get(found.size + i) == "{fault}"
-    }
+fn read_map(file: cli.File, start: walk.Corner, along: walk.Along) -> WalkedMap {
+  // The map is all that its file holds.
+  claim before field_map.parse(text) {
+    any io.read(from, _) returned bytes { from == file.path() and text == typed.decode(bytes) }
+  }
+
+  // The plots are the whole walk of that map, by the route that was asked for.
+  claim if succeeds {
+    last field_map.parse returned parsed
+      and identical(parsed, result.map)
+      and result.plots == walk.plots_in_order(parsed.field, walk.Route { start, along })
+  }
+
+  map = read_typed(file, field_map.parse)
+  plots = walk.plots_in_order(map.field, walk.Route { start, along })
+  WalkedMap { map, plots }
 }
 
-spec fn warns_last_of(warnings: [Text], map: FieldMap, shortfalls: [ground.Shortfall]) -> Bool {
-  earlier = slips.find_slips(map).size + repeats.find_faults(map.field).size
-  warnings.size == earlier + shortfalls.size
-    and every i, shortfall in shortfalls { warnings.get(earlier + i) == "{shortfall}" }
+data MeasuredMap { map: FieldMap, readings: List<Reading> }
+
+fn read_measured_map(
+  map_file: cli.File,
+  measurements: cli.File,
+  start: walk.Corner,
+  along: walk.Along,
+) -> MeasuredMap {
+  // The measurements are all that their file holds.
+  claim before readings.parse(text, _) {
+    any io.read(from, _) returned bytes {
+      from == measurements.path() and text == typed.decode(bytes)
+    }
+  }
+
+  // They were accepted for the walk of this same map.
+  claim if succeeds {
+    last read_map(map_file, start, along) returned walked
+      and identical(walked.map, result.map)
+      and last readings.parse(_, walked.plots) returned accepted
+      and accepted == result.readings
+  }
+
+  walked = read_map(map_file, start, along)
+  taken = read_typed(measurements, text => readings.parse(text, walked.plots))
+  MeasuredMap { map: walked.map, readings: taken }
+}
+
+data Output { text: Text, warnings: List<Text> }
+
+// The warnings are the map's slips, then its faults, then the command's own, and nothing else.
+spec fn are_warnings_of(warnings: [Text], map: FieldMap, own: [Text]) -> Bool {
+  warnings
+    == slips.find_slips(map).map(slip => "{slip}")
+      + repeats.find_faults(map.field).map(fault => "{fault}")
+      + own
 }
 
 fn map_warnings(map: FieldMap) -> List<Text> {
@@ -88,146 +131,87 @@ fn map_warnings(map: FieldMap) -> List<Text> {
 }
 
 fn book(map: cli.File, options: BookOptions) -> Output {
-  spec route = walk.Route { start: options.start, along: options.along }
-
-  // The map is all that its file holds.
-  claim before field_map.parse(text) {
-    any io.read(from, _) returned bytes { from == map.path() and text == typed.decode(bytes) }
+  // What's laid out is the map that was read, and the walk that was asked for.
+  claim before layout.book(shown, plots, _) {
+    last read_map(map, options.start, options.along) returned input
+      and identical(input.map.field, shown)
+      and plots == input.plots
   }
 
-  // What's laid out is the whole walk of the map that was read, by the route that was asked for.
-  claim before layout.book(shown, walked, _) {
-    last field_map.parse returned parsed
-      and identical(parsed.field, shown)
-      and walked == walk.plots_in_order(shown, route)
-  }
-
-  // Each of that map's slips and faults gets a warning.
   claim if succeeds {
-    last field_map.parse returned parsed and warns_of(result.warnings, parsed)
+    last read_map returned input and are_warnings_of(result.warnings, input.map, [])
   }
 
-  // There's no other warning.
-  claim if succeeds {
-    last field_map.parse returned parsed
-      and result.warnings.size
-        == slips.find_slips(parsed).size + repeats.find_faults(parsed.field).size
+  input = read_map(map, options.start, options.along)
+  Output {
+    text: layout.book(input.map.field, input.plots, options.format),
+    warnings: map_warnings(input.map),
   }
-
-  drawn = read_typed(map, field_map.parse)
-  field = drawn.field
-  plots = walk.plots_in_order(field, walk.Route { start: options.start, along: options.along })
-  Output { text: layout.book(field, plots, options.format), warnings: map_warnings(drawn) }
 }
 
 fn compare(map: cli.File, measurements: cli.File, options: CompareOptions) -> Output {
-  spec route = walk.Route { start: options.start, along: options.along }
-
-  // The map is all that its file holds.
-  claim before field_map.parse(text) {
-    any io.read(from, _) returned bytes { from == map.path() and text == typed.decode(bytes) }
-  }
-
-  // The measurements are all that their file holds.
-  claim before readings.parse(text, _) {
-    any io.read(from, _) returned bytes {
-      from == measurements.path() and text == typed.decode(bytes)
-    }
-  }
-
-  // Results are laid out only for measurements that were accepted for that same walk.
+  // What's laid out is the comparison that was asked for, of the files that were read.
   claim before layout.comparisons(shown, outcome, _) {
-    last field_map.parse returned parsed
-      and identical(parsed.field, shown)
-      and any readings.parse(_, walked) returned accepted {
-        walked == walk.plots_in_order(shown, route)
-          and outcome == results.compare(shown, accepted, options.nearest)
-      }
+    last read_measured_map(map, measurements, options.start, options.along) returned input
+      and identical(input.map.field, shown)
+      and outcome == results.compare(shown, input.readings, options.nearest)
   }
 
-  // Each of that map's slips and faults gets a warning.
   claim if succeeds {
-    last field_map.parse returned parsed and warns_of(result.warnings, parsed)
+    last read_measured_map returned input
+      and are_warnings_of(
+        result.warnings,
+        input.map,
+        results.compare(input.map.field, input.readings, options.nearest)
+          .shortfalls()
+          .map(shortfall => "{shortfall}"),
+      )
   }
 
-  drawn = read_typed(map, field_map.parse)
-  field = drawn.field
-  plots = walk.plots_in_order(field, walk.Route { start: options.start, along: options.along })
-  taken = read_typed(measurements, text => readings.parse(text, plots))
-  compared = results.compare(field, taken, options.nearest)
-
-  var warnings = map_warnings(drawn)
-  without_checks = compared.count_without_checks()
-  if without_checks > 0 {
-    count = without_checks.with_noun("plot has", "plots have")
-    warnings.push("{count} no measured check to be compared with")
+  input = read_measured_map(map, measurements, options.start, options.along)
+  field = input.map.field
+  compared = results.compare(field, input.readings, options.nearest)
+  Output {
+    text: layout.comparisons(field, compared, options.format),
+    warnings: map_warnings(input.map) + compared.shortfalls().map(shortfall => "{shortfall}"),
   }
-
-  Output { text: layout.comparisons(field, compared, options.format), warnings }
 }
 
 fn rank(map: cli.File, measurements: cli.File, options: RankOptions) -> Output {
-  spec route = walk.Route { start: options.start, along: options.along }
-
-  // The map is all that its file holds.
-  claim before field_map.parse(text) {
-    any io.read(from, _) returned bytes { from == map.path() and text == typed.decode(bytes) }
-  }
-
-  // The measurements are all that their file holds.
-  claim before readings.parse(text, _) {
-    any io.read(from, _) returned bytes {
-      from == measurements.path() and text == typed.decode(bytes)
-    }
-  }
-
-  // What's laid out is the ranking that was asked for, of the measurements accepted for that walk.
+  // What's laid out is the ranking that was asked for, of the files that were read.
   claim before layout.ranks(shown, workings, ranked, _) {
-    last field_map.parse returned parsed
-      and identical(parsed.field, shown)
-      and any readings.parse(_, walked) returned accepted {
-        walked == walk.plots_in_order(shown, route)
-          and workings == ground.adjust(shown, accepted, options.nearest)
-          and ranked == ranking.rank(shown, workings, options.best)
-      }
+    last read_measured_map(map, measurements, options.start, options.along) returned input
+      and identical(input.map.field, shown)
+      and workings == ground.adjust(shown, input.readings, options.nearest)
+      and ranked == ranking.rank(shown, workings, options.best)
   }
 
-  // Each of that map's slips and faults gets a warning.
   claim if succeeds {
-    last field_map.parse returned parsed and warns_of(result.warnings, parsed)
-  }
-
-  // The checks' shortfalls follow them, and there's no other warning.
-  claim if succeeds {
-    last field_map.parse returned parsed
-      and last readings.parse returned accepted
-      and warns_last_of(
+    last read_measured_map returned input
+      and are_warnings_of(
         result.warnings,
-        parsed,
-        ground.find_shortfalls(parsed.field, accepted, options.nearest),
+        input.map,
+        ground.find_shortfalls(input.map.field, input.readings, options.nearest)
+          .map(shortfall => "{shortfall}"),
       )
   }
 
   // With no more check plots to adjust by than were asked for, there's a warning besides the map's.
   claim if succeeds {
-    last field_map.parse returned parsed
-      and last readings.parse returned accepted
-      and if ground.count_surpluses(parsed.field, accepted) <= options.nearest {
-        result.warnings.size
-          > slips.find_slips(parsed).size + repeats.find_faults(parsed.field).size
+    last read_measured_map returned input
+      and if ground.count_surpluses(input.map.field, input.readings) <= options.nearest {
+        not are_warnings_of(result.warnings, input.map, [])
       }
   }
 
-  drawn = read_typed(map, field_map.parse)
-  field = drawn.field
-  plots = walk.plots_in_order(field, walk.Route { start: options.start, along: options.along })
-  taken = read_typed(measurements, text => readings.parse(text, plots))
-  adjustment = ground.adjust(field, taken, options.nearest)
+  input = read_measured_map(map, measurements, options.start, options.along)
+  field = input.map.field
+  adjustment = ground.adjust(field, input.readings, options.nearest)
   standings = ranking.rank(field, adjustment, options.best)
-  shortfalls = ground.find_shortfalls(field, taken, options.nearest)
+  shortfalls = ground.find_shortfalls(field, input.readings, options.nearest)
   Output {
     text: layout.ranks(field, adjustment, standings, options.format),
-    warnings: map_warnings(drawn) + shortfalls.map(shortfall => "{shortfall}"),
+    warnings: map_warnings(input.map) + shortfalls.map(shortfall => "{shortfall}"),
   }
 }
 

@@ -15,6 +15,15 @@ pub data Comparison {
 // The comparisons are in walking order. The places are how many decimals to show.
 pub data Results { comparisons: List<Comparison>, measured_places: Places, mean_places: Places }
 
+// How many plots were measured, but had no check to be compared with.
+pub data Uncompared { count: Int }
+
+pub Uncompared is Shown {
+  fn text(self) -> Text {
+    "{@count.with_noun("plot has", "plots have")} no measured check to be compared with"
+  }
+}
+
 pub fn compare(field: Field, readings: [Reading], wanted: Wanted) -> Results {
   // Every plot keeps its own measurement, and is compared with its own nearest checks.
   claim result.comparisons.map(comparison => comparison.reading) == readings
@@ -107,7 +116,8 @@ fn compare_plot(reading: Reading, take checks: List<Check>, places: Places) -> C
   Comparison { reading, checks, check_mean: mean, difference }
 }
 
-// How many plots were measured, but had no check to be compared with.
-pub fn Results.count_without_checks(self) -> Int {
-  @comparisons.count(each => each.reading.value is not none and each.checks.is_empty())
+// There's one report for all such plots, or none if there aren't any.
+pub fn Results.shortfalls(self) -> List<Uncompared> {
+  count = @comparisons.count(each => each.reading.value is not none and each.checks.is_empty())
+  if count > 0 { [Uncompared { count }] } else { [] }
 }

@@ -39,9 +39,9 @@ test "the largest measurements don't overflow" {
 }
 
 test "plots with no check to use are counted" {
-  expect results_of("1 2 3", "1 NA 3", 3).count_without_checks() == 2
-  expect results_of("checks: 3\n1 2 3", "1 2 3", 3).count_without_checks() == 1
-  expect results_of("checks: 2 3\n1 2 3", "1 2 3", 3).count_without_checks() == 0
+  expect results_of("1 2 3", "1 NA 3", 3).shortfalls() == [Uncompared { count: 2 }]
+  expect results_of("checks: 3\n1 2 3", "1 2 3", 3).shortfalls() == [Uncompared { count: 1 }]
+  expect results_of("checks: 2 3\n1 2 3", "1 2 3", 3).shortfalls().is_empty()
 }
 
 test "a check counts as one of the nearest, and no more" {
