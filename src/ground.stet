@@ -16,16 +16,20 @@ pub data AdjustedPlot { reading: Reading, ground: Amount, adjusted: Amount? }
 pub data Adjustment { plots: List<AdjustedPlot>, places: Places }
 
 // Why the ground is judged by fewer checks than the map has, by none, or by too few plots to vary.
-pub type Shortfall = too_few_plots(Variety) | no_checks | few_surpluses(count: Int)
+pub type Shortfall =
+  | check_not_measured_twice(Variety)
+  | nothing_to_adjust_by
+  | nearest_takes_every_plot(count: Int)
 
 pub Shortfall is Shown {
   fn text(self) -> Text {
     match self {
-      :too_few_plots(variety) =>
+      :check_not_measured_twice(variety) =>
         "check {variety} has fewer than two measured plots, so it adjusts nothing"
-      :no_checks => "no checks to adjust by, so plain means are ranked"
-      :few_surpluses(count) => "only {count.with_noun("check plot", "check plots")} to adjust by, "
-        + "so new varieties are ranked on plain means. Try a smaller --nearest"
+      :nothing_to_adjust_by => "no checks to adjust by, so plain means are ranked"
+      :nearest_takes_every_plot(count) =>
+        "only {count.with_noun("check plot", "check plots")} to adjust by, "
+          + "so new varieties are ranked on plain means. Try a smaller --nearest"
     }
   }
 }
@@ -108,11 +112,10 @@ fn surpluses(field: Field, readings: [Reading], places: Places) -> List<Check> {
 
   claim is_in_walking_order(result)
 
-  measured = check_measurements(field, readings)
+  usable = split_checks(field, readings).usable
   var checks = List<Check>()
   for index, reading in readings {
-    own = measured.get(reading.plot.variety) else continue
-    if own.size >= plots_needed and reading.value is some(value) {
+    if usable.get(reading.plot.variety) is some(own) and reading.value is some(value) {
       surplus = surplus_over(value, own, places)
       checks.push(Check { number: index + 1, at: reading.plot.at, value: surplus })
     }
@@ -145,52 +148,63 @@ fn surplus_over(value: Measurement, own: [Measurement], places: Places) -> Amoun
 pub fn find_shortfalls(field: Field, readings: [Reading], wanted: Wanted) -> List<Shortfall> {
   // Just those check varieties on the map are reported that have fewer than two measured plots.
   claim every variety: Variety {
-    result.has(:too_few_plots(variety))
+    result.has(:check_not_measured_twice(variety))
       == (is_check_on_map(field, readings, variety) and measurements_of(readings, variety).size < 2)
   }
 
   // There are said to be no checks to adjust by if, and only if, no plot has a surplus.
-  claim result.has(:no_checks)
+  claim result.has(:nothing_to_adjust_by)
     == every reading in readings { not has_surplus(field, readings, reading) }
 
   // If some plots have one, but no more than are wanted, their count is reported, and comes last.
   spec total = count_surpluses(field, readings)
   claim every count: Int {
-    result.has(:few_surpluses(count)) == (count == total and 0 < total <= wanted)
+    result.has(:nearest_takes_every_plot(count)) == (count == total and 0 < total <= wanted)
   }
 
-  claim if 0 < total <= wanted { result.last() is some(:few_surpluses(_)) }
+  claim if 0 < total <= wanted { result.last() is some(:nearest_takes_every_plot(_)) }
 
-  measured = check_measurements(field, readings)
-  unused = short_checks(measured)
-  var shortfalls = unused.map(variety => Shortfall.too_few_plots(variety))
+  checks = split_checks(field, readings)
+  var shortfalls = checks.unusable.map(variety => Shortfall.check_not_measured_twice(variety))
   prove every variety: Variety {
-    shortfalls.has(:too_few_plots(variety)) == unused.has(variety)
+    shortfalls.has(:check_not_measured_twice(variety)) == checks.unusable.has(variety)
   }
 
-  surplus_count = readings.count(reading => {
-    reading.value is not none
-      and measured.get(reading.plot.variety) is some(own)
-      and own.size >= plots_needed
-  })
-
+  surplus_count =
+    readings.count(reading => reading.value is not none and checks.usable.has(reading.plot.variety))
   if surplus_count == 0 {
-    shortfalls.push(:no_checks)
+    shortfalls.push(:nothing_to_adjust_by)
   } else if surplus_count <= wanted {
-    shortfalls.push(:few_surpluses(surplus_count))
+    shortfalls.push(:nearest_takes_every_plot(surplus_count))
   }
 
   shortfalls
 }
 
-fn short_checks(measured: Map<Variety, List<Measurement>>) -> List<Variety> {
+// The check varieties on the map. Those with enough measured plots have their measurements.
+data CheckVarieties { usable: Map<Variety, List<Measurement>>, unusable: List<Variety> }
+
+fn split_checks(field: Field, readings: [Reading]) -> CheckVarieties {
   claim every variety: Variety {
-    result.has(variety) == (measured.get(variety) is some(own) and own.size < 2)
+    if field.checks.has(variety) and measurements_of(readings, variety).size >= 2 {
+      result.usable.get(variety) is some(own) and own == measurements_of(readings, variety)
+    } else {
+      not result.usable.has(variety)
+    }
   }
 
-  claim every i in 1..result.size { result[i - 1] < result[i] }
+  // The rest are listed once each, in rising order.
+  claim every variety: Variety {
+    result.unusable.has(variety)
+      == (is_check_on_map(field, readings, variety) and measurements_of(readings, variety).size < 2)
+  }
 
-  measured.keys().filter(variety => measured[variety].size < plots_needed).sorted()
+  claim every i in 1..result.unusable.size { result.unusable[i - 1] < result.unusable[i] }
+
+  measured = check_measurements(field, readings)
+  usable = measured.filter((_, own) => own.size >= plots_needed)
+  unusable = measured.keys().filter(variety => not usable.has(variety)).sorted()
+  CheckVarieties { usable, unusable }
 }
 
 spec fn is_check_on_map(field: Field, readings: [Reading], variety: Variety) -> Bool {
