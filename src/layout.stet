@@ -16,27 +16,45 @@ const tally_headings: List<Text> = ["rank", "variety", "check", "measured", "los
 const mean_headings: List<Text> = ["mean", "adjusted", "vs_checks"]
 
 pub fn book(field: Field, walk: [Plot], format: Format) -> Text {
-  match format {
-    :csv => as_csv(book_rows(field, walk))
-    :table => as_table(book_rows(field, walk))
-    :grid => book_grid(field, walk)
-  }
+  lay_out(format, () => book_rows(field, walk), () => book_grid(field, walk))
 }
 
 pub fn comparisons(field: Field, results: Results, format: Format) -> Text {
-  match format {
-    :csv => as_csv(comparison_rows(field, results))
-    :table => as_table(comparison_rows(field, results))
-    :grid => comparison_grids(field, results)
-  }
+  lay_out(
+    format,
+    () => comparison_rows(field, results),
+    () => {
+      titles = ("Measurements", "Differences from the nearest checks")
+      two_grids(field, titles, results.comparisons, comparison => Labels {
+        at: comparison.reading.plot.at,
+        upper: amount_cell(comparison.reading.value, results.measured_places),
+        lower: amount_cell(comparison.difference, results.mean_places),
+      })
+    },
+  )
 }
 
 // A grid shows the workings in place of the standings.
 pub fn ranks(field: Field, adjustment: Adjustment, standings: [Standing], format: Format) -> Text {
+  lay_out(
+    format,
+    () => standing_rows(field, standings, adjustment.places),
+    () => {
+      two_grids(field, ("Ground", "Adjusted measurements"), adjustment.plots, plot => Labels {
+        at: plot.reading.plot.at,
+        upper: amount_cell(plot.ground, adjustment.places),
+        lower: amount_cell(plot.adjusted, adjustment.places),
+      })
+    },
+  )
+}
+
+// Only the rows or the grid is worked out, whichever the format needs.
+fn lay_out(format: Format, rows: fn() -> List<List<Text>>, grid: fn() -> Text) -> Text {
   match format {
-    :csv => as_csv(standing_rows(field, standings, adjustment.places))
-    :table => as_table(standing_rows(field, standings, adjustment.places))
-    :grid => adjustment_grids(field, adjustment)
+    :csv => as_csv(rows())
+    :table => as_table(rows())
+    :grid => grid()
   }
 }
 
@@ -88,30 +106,18 @@ fn book_grid(field: Field, walk: [Plot]) -> Text {
   drawing.draw(field, "Plot numbers", numbers)
 }
 
-fn comparison_grids(field: Field, results: Results) -> Text {
-  var measurements = Map<Position, Text>(), differences = Map<Position, Text>()
-  for comparison in results.comparisons {
-    at = comparison.reading.plot.at
-    measurements[at] = amount_cell(comparison.reading.value, results.measured_places)
-    differences[at] = amount_cell(comparison.difference, results.mean_places)
+// What a plot shows in each of two grids, which are drawn one above the other.
+data Labels { at: Position, upper: Text, lower: Text }
+
+fn two_grids<T>(field: Field, titles: (Str, Str), plots: [T], labels_of: fn(T) -> Labels) -> Text {
+  var upper = Map<Position, Text>(), lower = Map<Position, Text>()
+  for plot in plots {
+    labels = labels_of(plot)
+    upper[labels.at] = labels.upper
+    lower[labels.at] = labels.lower
   }
 
-  drawing.draw(field, "Measurements", measurements)
-    + "\n"
-    + drawing.draw(field, "Differences from the nearest checks", differences)
-}
-
-fn adjustment_grids(field: Field, adjustment: Adjustment) -> Text {
-  var grounds = Map<Position, Text>(), adjusted = Map<Position, Text>()
-  for plot in adjustment.plots {
-    at = plot.reading.plot.at
-    grounds[at] = amount_cell(plot.ground, adjustment.places)
-    adjusted[at] = amount_cell(plot.adjusted, adjustment.places)
-  }
-
-  drawing.draw(field, "Ground", grounds)
-    + "\n"
-    + drawing.draw(field, "Adjusted measurements", adjusted)
+  drawing.draw(field, titles.0, upper) + "\n" + drawing.draw(field, titles.1, lower)
 }
 
 fn check_cell(field: Field, variety: Variety) -> Text {
