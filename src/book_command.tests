@@ -2,6 +2,7 @@
 import server/scenarios { run_command }
 import ./main { printed, refused, run_on, small_map, warned, with_tool }
 import ./on_foot { walk_on_foot }
+import ./typed { Padding }
 
 // The walk and its formats.
 
@@ -120,12 +121,7 @@ test "an empty cell that was pasted from a spreadsheet is reported" with scenari
 // accepted.
 data PastedRow { filled: [u8?; 3], empty_at: CellIndex, blank: Blank, is_padded: Bool }
 type CellIndex = Int where 0 <= it <= 3
-
-table Blank      | text: Str {
-  nothing        | ""
-  spaces         | "  "
-  no_break_space | "\u{a0}"
-}
+type Blank = Padding where it is not :tab  // A tab would start another cell.
 
 test "a pasted map is reported at the first row that slid, or else no plot has moved" (
   rows: List<PastedRow>,

@@ -1,5 +1,5 @@
 import ./sketches { Sketch }
-import ./typed
+import ./typed { LineBreak }
 
 // Lists each plot as ROW,COLUMN=VARIETY.
 fn plots_of(map: Str) -> Text {
@@ -107,18 +107,6 @@ test "a map with brackets, names, paths and checks reads back" (sketch: Sketch) 
   } else {
     expect refusal(drawn.text) == "the map has no plots"
   }
-}
-
-// These are all of the breaks that Unicode says have to start a new line.
-table LineBreak       | text: Str {
-  line_feed           | "\n"
-  carriage_return     | "\r"
-  both                | "\r\n"
-  vertical_tab        | "\u{b}"
-  form_feed           | "\u{c}"
-  next_line           | "\u{85}"
-  line_separator      | "\u{2028}"
-  paragraph_separator | "\u{2029}"
 }
 
 fn parse_file(text: Str) -> Field { parse(typed.decode(text)).field }

@@ -1,4 +1,5 @@
 import ./field_map
+import ./typed { LineBreak, Padding }
 
 const three_plots = "7 | 8 9"
 
@@ -38,22 +39,6 @@ test "a typo is refused, and not skipped" {
     == "line 2: \"{word}\" isn't NA, or a number with at most 9 digits on each side of its point"
 }
 
-table LineBreak       | text: Str {
-  line_feed           | "\n"
-  vertical_tab        | "\u{b}"
-  form_feed           | "\u{c}"
-  next_line           | "\u{85}"
-  line_separator      | "\u{2028}"
-  paragraph_separator | "\u{2029}"
-}
-
-table Padding    | text: Str {
-  nothing        | ""
-  spaces         | "  "
-  tab            | "\t"
-  no_break_space | "\u{a0}"
-}
-
 // A line of a plain list, which is blank if it has no values.
 data ListLine { values: FewValues, padding: Padding, end: LineBreak }
 type FewValues = List<u8> where it.size <= 2
@@ -66,9 +51,15 @@ test "a column is refused at its first blank above a value, and other lists skip
   var text = "", rows = List<List<u8>>()
   for line in lines {
     row = copy line.values.first_items(if is_cut_to_a_column { 1 } else { 2 })
-    text += line.padding.text + row.map(value => "{value}").join(" ") + line.end.text
+    typed_line = line.padding.text + row.map(value => "{value}").join(" ") + line.end.text
+
+    // A CR that met the next line's LF would make one break of the two.
+    if text.ends_with("\r") and typed_line.starts_with("\n") { text += " " }
+    text += typed_line
     rows.push(row)
   }
+
+  text = typed.decode(text)
 
   // The map has a plot for each value, so the count can't give a blank away.
   values = rows.flat_map(row => row)
@@ -174,20 +165,24 @@ test "a book for another walk or another map is refused" {
 // Some of these plots differ only in their row, and some only in their column.
 const similar_plots = "7 7 8\n7 | 8"
 
-type FewRows = Int where 0 <= it <= 4
-type Slip = swap(FewRows, FewRows) | drop(FewRows) | add(FewRows) | overwrite(FewRows, FewRows)
-type FewSlips = List<Slip> where it.size <= 3
+// A row or a column of a small sheet, and a turn in the walk of those five plots. All count from 0.
+type RowIndex = Int where 0 <= it <= 4
+type ColumnIndex = Int where 0 <= it <= 4
+type Turn = Int where 0 <= it <= 4
 
-// Which of the five plots each row of a book is for, after these slips in a spreadsheet.
-fn order_after(slips: [Slip]) -> List<Int> {
+type RowEdit = swap(RowIndex, RowIndex) | drop(RowIndex) | add(Turn) | overwrite(RowIndex, Turn)
+type FewEdits = List<RowEdit> where it.size <= 3
+
+// Which of the five plots each row of a book is for, after these edits in a spreadsheet.
+fn order_after(edits: [RowEdit]) -> List<Int> {
   var order: List<Int> = [0, 1, 2, 3, 4]
-  for slip in slips {
+  for row_edit in edits {
     size = order.size
-    match slip {
+    match row_edit {
       :swap(a, b) => order.swap(a % size, b % size)
       :drop(row) => _ = order.remove(row % size)
-      :add(plot) => order.push(plot)
-      :overwrite(row, plot) => order[row % size] = plot
+      :add(turn) => order.push(turn)
+      :overwrite(row, turn) => order[row % size] = turn
     }
   }
 
@@ -200,31 +195,46 @@ table Separator | text: Str {
   tab           | "\t"
 }
 
-// How a spreadsheet saved the book. Its columns are rotated to start at `first_column`.
-data Saving { separator: Separator, first_column: FewRows, blank_before: FewRows? }
+// How a spreadsheet saved a sheet. Its columns are rotated to start at `first_column`, and
+// `blank_before` counts the rows below the headings.
+data Saving { separator: Separator, first_column: ColumnIndex = 0, blank_before: RowIndex? = none }
 
-fn Saving.line(self, cells: [Text]) -> Text {
-  (cells[@first_column..] + cells[..@first_column]).join(@separator.text) + "\n"
+// The first row has the headings. Like a spreadsheet, this quotes only the cells that need it.
+fn Saving.text(self, rows: [List<Text>]) -> Text {
+  separator = @separator.text
+  var text = ""
+  for index, row in rows {
+    if @blank_before is some(blank) and blank + 1 == index {
+      text += separator.repeat(row.size - 1) + "\n"
+    }
+
+    cells = (row[@first_column..] + row[..@first_column]).map(cell => {
+      needs_quotes = cell.contains(separator) or cell.has('\n') or cell.has('"')
+      if needs_quotes { `"` + cell.replace(`"`, `""`) + `"` } else { "{cell}" }
+    })
+
+    text += cells.join(separator) + "\n"
+  }
+
+  text
 }
 
 test "a book is accepted only while its rows are the walk's" (
-  slips: FewSlips,
+  edits: FewEdits,
   values: [Measurement?; 5],
   saving: Saving,
 ) {
   walk = field_map.parse(similar_plots).field.plots()
-  order = order_after(slips)
-  var text = saving.line(["row", "column", "variety", "measurement", "notes"])
-  for row, turn in order {
-    if saving.blank_before is some(blank) and blank == row {
-      text += saving.line(["", "", "", "", ""])
-    }
-
+  order = order_after(edits)
+  var rows: List<List<Text>> = [["row", "column", "variety", "measurement", "notes"]]
+  for turn in order {
     plot = walk[turn]
     value = values[turn].map(value => value.text()) else "NA"
-    text += saving.line(["{plot.at.row}", "{plot.at.column}", "{plot.variety}", value, `"a, b; c"`])
+    note = "a, b; c\td"  // It has every separator, so it's always quoted.
+    rows.push(["{plot.at.row}", "{plot.at.column}", "{plot.variety}", value, note])
   }
 
+  text = saving.text(rows)
   if order == [0, 1, 2, 3, 4] {
     expect parse(text, walk) == List.filled_by(5, i => Reading { plot: walk[i], value: values[i] })
   } else {
@@ -234,33 +244,24 @@ test "a book is accepted only while its rows are the walk's" (
 }
 
 test "a numbered sheet is accepted only while it has each plot once, in any order" (
-  slips: FewSlips,
+  edits: FewEdits,
   keys: [u8; 8],
   values: [Measurement?; 5],
   saving: Saving,
   is_whole_book: Bool,
 ) {
   walk = field_map.parse(similar_plots).field.plots()
-  order = order_after(slips)
+  order = order_after(edits)
   shuffled = List.filled_by(order.size, i => (keys[i], order[i])).sorted().map(pair => pair.1)
   last_heading = if is_whole_book { "variety" } else { "notes" }
-  var text = saving.line(["plot", "measurement", "row", "column", last_heading])
-  for row, turn in shuffled {
-    if saving.blank_before is some(blank) and blank == row {
-      text += saving.line(["", "", "", "", ""])
-    }
-
+  var rows: List<List<Text>> = [["plot", "measurement", "row", "column", last_heading]]
+  for turn in shuffled {
     plot = walk[turn]
     value = values[turn].map(value => value.text()) else "NA"
-    text += saving.line([
-      "{turn + 1}",
-      value,
-      "{plot.at.row}",
-      "{plot.at.column}",
-      "{plot.variety}",
-    ])
+    rows.push(["{turn + 1}", value, "{plot.at.row}", "{plot.at.column}", "{plot.variety}"])
   }
 
+  text = saving.text(rows)
   if order.sorted() == [0, 1, 2, 3, 4] {
     expect parse(text, walk) == List.filled_by(5, i => Reading { plot: walk[i], value: values[i] })
   } else if Set.of(order).size < order.size {
@@ -300,23 +301,8 @@ table Remark | text: Str {
 type FewCells = Int where 1 <= it <= 9
 
 // Rows count from the headings, which are row 0.
-data ExtraColumn { at: FewRows, cells: [Remark; 4] }
-data BlankRow { at: FewRows, width: FewCells, has_spaces: Bool }
-
-// Like a spreadsheet, this quotes only the cells that need it.
-fn saved(rows: [List<Text>], separator: Separator) -> Text {
-  var text = ""
-  for row in rows {
-    cells = row.map(cell => {
-      needs_quotes = cell.contains(separator.text) or cell.has('\n') or cell.has('"')
-      if needs_quotes { `"` + cell.replace(`"`, `""`) + `"` } else { "{cell}" }
-    })
-
-    text += cells.join(separator.text) + "\n"
-  }
-
-  text
-}
+data ExtraColumn { at: ColumnIndex, cells: [Remark; 4] }
+data BlankRow { at: RowIndex, width: FewCells, has_spaces: Bool }
 
 test "extra columns and blank rows change nothing, wherever they are" (
   extras: [ExtraColumn?; 3],
@@ -338,7 +324,7 @@ test "extra columns and blank rows change nothing, wherever they are" (
     rows.insert(blank.at, List.filled(blank.width, if blank.has_spaces { " " } else { "" }))
   }
 
-  expect outcome(saved(rows, separator)) == "7=4.5 8=lost 9=6"
+  expect outcome(Saving { separator }.text(rows)) == "7=4.5 8=lost 9=6"
 }
 
 const logged = "plot,measurement\n3,6\n1,4.5\n2,NA"
