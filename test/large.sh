@@ -1,6 +1,7 @@
 #!/bin/sh
 # Runs the built program on a field of 40,000 plots, which is larger than most nurseries.
 set -eu
+. "$(dirname "$0")/expect.sh"
 
 # Four repeats of 50 rows by 200 columns, with a path after each. Every tenth plot is a check.
 awk 'BEGIN {
@@ -51,48 +52,37 @@ awk -F, -v OFS=, 'NR > 1 { $2 = $2 ".0"; $3 = $3 ".0"; $5 = $6 == "yes" ? "Chino
 
 # A blank near the foot of the column is refused, though the count is right.
 awk 'NR == 40000 { print "" } 1' column > holed
-code=0
-"$PROGRAM" compare map holed --from bottom-right --along columns > results 2> err || code=$?
-[ "$code" -eq 2 ]
-[ ! -s results ]
-grep -qF 'line 40000: the measurement is empty' err
+expect_exit 2 "$PROGRAM" compare map holed --from bottom-right --along columns
+[ ! -s out ]
+expect_text err 'line 40000: the measurement is empty'
 
 # Asking for all 4,000 check plots is reported. On even ground it changes no rank.
-code=0
-"$PROGRAM" rank map column --from bottom-right --along columns --nearest 4000 > plain 2> err ||
-  code=$?
-[ "$code" -eq 1 ]
-cmp plain ranks
-grep -qF 'only 4,000 check plots to adjust by' err
+expect_exit 1 "$PROGRAM" rank map column --from bottom-right --along columns --nearest 4000
+cmp out ranks
+expect_text err 'only 4,000 check plots to adjust by'
 
 # One measurement too many is noticed at this size too, in an unnumbered book and in a list.
 tail -n 1 filled | cat filled - > long-sheet
 sed '1s/plot/turn/' long-sheet > long-book
 sed 1d long-book | cut -d, -f7 > long-list
 for long in long-book long-list; do
-  code=0
-  "$PROGRAM" compare map "$long" --from bottom-right --along columns > results 2> err || code=$?
-  [ "$code" -eq 2 ]
-  [ ! -s results ]
-  grep -qF '40,001 measurements for 40,000 plots' err
+  expect_exit 2 "$PROGRAM" compare map "$long" --from bottom-right --along columns
+  [ ! -s out ]
+  expect_text err '40,001 measurements for 40,000 plots'
 done
 
 # With plot numbers, it's a plot that comes again.
-code=0
-"$PROGRAM" compare map long-sheet --from bottom-right --along columns > results 2> err || code=$?
-[ "$code" -eq 2 ]
-[ ! -s results ]
-grep -qF 'line 40002: plot 40000 is listed twice' err
+expect_exit 2 "$PROGRAM" compare map long-sheet --from bottom-right --along columns
+[ ! -s out ]
+expect_text err 'line 40002: plot 40000 is listed twice'
 
 # Slips are all reported at this size too, and leave the book as it was.
 awk 'NR == 1 { for (check = 60000; check > 50000; check--) $0 = $0 " " check }
   NR == 3 { $0 = "\t" $0 }
   { print }
   END { for (line = 0; line < 10000; line++) print "# 1 2" }' map > slipped
-code=0
-"$PROGRAM" book slipped --from bottom-right --along columns > slipped-book 2> err || code=$?
-[ "$code" -eq 1 ]
-cmp book slipped-book
+expect_exit 1 "$PROGRAM" book slipped --from bottom-right --along columns
+cmp book out
 [ "$(grep -c 'starts with #' err)" -eq 10000 ]
 [ "$(grep -c 'line 3 has an empty cell' err)" -eq 1 ]
 [ "$(grep -c "is declared but isn't on the map" err)" -eq 10000 ]
