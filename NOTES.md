@@ -9,8 +9,8 @@
 5. I'm told of every variety that's missing from a repeat or doubled in one. A declared check is
    never reported as either.
 6. A plot's difference is from its nearest measured checks, and never from itself.
-7. I'm told of each slip that README.md lists under "Slips that are reported", and a map with none of
-   those gets no report of one.
+7. I'm told of each slip that README.md lists under "Slips that are reported", and a map with none
+   of those gets no report of one.
 8. A report never changes the book or the results, and never hides another report.
 9. A ranking lists every variety on the map exactly once, and counts every plot once, under its own
    variety. No variety ranks ahead of one with a better `adjusted`.
