@@ -40,6 +40,8 @@ proof fn shuffling_keeps_each_plot_once(
 
   were = before.map(row => cells_of(row))
   are = after.map(row => cells_of(row))
+
+  // Without their line numbers, the two sheets have the very same rows.
   prove has_each_plot_once(were, walk) == has_each_plot_once(are, walk)
   lines_are_ignored(before, walk)
   lines_are_ignored(after, walk)  // So it holds with the line numbers put back on both sides.
